@@ -1,0 +1,61 @@
+// How two partners agree on a price. Roots and tips bargain by the same rule, so either can be the
+// one who sells.
+
+pub const most_grains = 65_535
+
+// What a root, a tip or a crumb of soil holds, in whole grains.
+pub data Purse { sugar: u16 = 0, phosphorus: u16 = 0 }
+
+// Everyone lives as if it had this much more phosphorus than it holds, so even a last grain has a
+// price.
+const reserve = 4
+
+// How well off a partner is. It needs both goods, so the scarcer one is worth more to it.
+pub spec fn welfare(purse: Purse) -> Int { Int(purse.sugar) * (Int(purse.phosphorus) + reserve) }
+
+// The most sugar that it would give for one more grain of phosphorus.
+pub fn Purse.bid(self) -> u32 { u32(@sugar) / (u32(@phosphorus) + reserve + 1) }
+
+// The least sugar that it would take for one grain of its phosphorus. Nothing is given away.
+pub fn Purse.ask(self) -> u32 { u32(@sugar) / (u32(@phosphorus) + reserve - 1) + 1 }
+
+// Sells one grain of phosphorus, at a rate halfway between the ask and the bid. Returns false if
+// there's no deal.
+pub fn sell(edit seller: Purse, edit buyer: Purse) -> ignorable Bool {
+  spec ask = old seller.ask()
+  spec bid = old buyer.bid()
+  spec rate = (ask + bid) / 2
+
+  // They trade whenever the seller has a grain, their limits overlap, and it has room for the pay.
+  claim result
+    == (old seller.phosphorus > 0 and ask <= bid and old seller.sugar + bid <= most_grains)
+  claim if not result { seller == old seller and buyer == old buyer }
+
+  // One whole grain goes one way, and whole grains go the other, at a rate that both accept.
+  claim if result { seller.phosphorus == old seller.phosphorus - 1 }
+  claim if result { buyer.phosphorus == old buyer.phosphorus + 1 }
+  claim if result { seller.sugar == old seller.sugar + rate }
+  claim if result { buyer.sugar == old buyer.sugar - rate }
+  claim if result { 1 <= ask <= rate <= bid }
+
+  // Whatever the limits say, a trade never leaves either side worse off.
+  claim welfare(seller) >= welfare(old seller)
+  claim welfare(buyer) >= welfare(old buyer)
+
+  (least, most) = (seller.ask(), buyer.bid())
+  if seller.phosphorus == 0 or least > most or u32(seller.sugar) + most > most_grains {
+    return false
+  }
+
+  price = u16((least + most) / 2)
+  seller = Purse { sugar: seller.sugar + price, phosphorus: seller.phosphorus - 1 }
+  buyer = Purse { sugar: buyer.sugar - price, phosphorus: buyer.phosphorus + 1 }
+  true
+}
+
+// Moves a grain of phosphorus that isn't being sold, as when a tip digs it out of the soil.
+pub fn hand_over(edit from: Purse, edit to: Purse) {
+  if from.phosphorus == 0 or to.phosphorus == most_grains { return }
+  from.phosphorus -= 1
+  to.phosphorus += 1
+}
