@@ -5,6 +5,7 @@ pub const width = 1024
 
 // One of a cell's eight neighbors, counted clockwise from the east.
 pub type Way = u8 where it < 8
+pub const ways: [Way; 8] = [0, 1, 2, 3, 4, 5, 6, 7]
 
 // A finer direction, in 256 parts of a turn, which is also clockwise from the east.
 pub type Heading = u8

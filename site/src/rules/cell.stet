@@ -1,0 +1,48 @@
+// One cell of soil, and the news that it posts.
+import ./lattice { Way }
+import ./thread { Thread }
+import ./trade { Purse }
+
+pub const tree_count = 4
+pub type TreeId = u8 where it < tree_count
+
+// Word of a deal. `strength` says how good it sounds from here, and is 0 if there's no word. `from`
+// is the neighbor that passed it on, or none if the deal is in this very cell.
+pub data News { strength: u16 = 0, from: Way? = none }
+
+// If a tree has a root here, the purse is that root's. Otherwise it holds the soil's phosphorus.
+// `demand` is news of a good price for phosphorus, and `supply` is news of where to get it cheaply.
+pub data Cell {
+  purse: Purse = Purse {},
+  tree: TreeId? = none,
+  thread: Thread = Thread {},
+  demand: News = News {},
+  supply: News = News {},
+}
+
+pub fn Cell.is_root(self) -> Bool { @tree is not none }
+
+// A root that asks no more than this is short of sugar, and advertises its phosphorus.
+const bargain_price = 2
+
+// The strength of the news that starts here, for sellers.
+pub fn Cell.posted_demand(self) -> u16 {
+  if @is_root() { loudness(@purse.bid(), 12) } else { 0 }
+}
+
+// The same, for tips that are looking for phosphorus.
+pub fn Cell.posted_supply(self) -> u16 {
+  if @is_root() and @purse.ask() > bargain_price { return 0 }
+  loudness(u32(@purse.phosphorus) / 4, 12)
+}
+
+// Even a poor deal is heard far away, and a better one is always heard farther. `middling` is the
+// amount that's halfway between the two.
+fn loudness(amount: u32, middling: u32) -> u16 {
+  if amount == 0 { return 0 }
+  capped = min(amount, 1000)
+  u16(25_000 + 40_000 * capped / (capped + middling))
+}
+
+// Past the top or the bottom of the soil, there's only a bare cell.
+pub inline fn at(cells: [Cell], place: u32) -> Cell { cells.get(Int(place)) else Cell {} }

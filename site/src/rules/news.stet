@@ -1,0 +1,74 @@
+// How news of prices spreads: one cell a tick, along connected threads only, fading as it goes.
+import ./cell { Cell, News }
+import ./lattice { Way }
+import ./thread { Thread }
+
+// Whether a cell at `place` could have come by this news honestly. Either it's the cell's own, or
+// it's fainter than what a neighbor knew, and a living thread joins the two.
+pub spec fn is_honest(
+  news: News,
+  posted: u16,
+  thread: Thread,
+  place: u32,
+  before: [Cell],
+  topic: fn(Cell) -> News,
+) -> Bool {
+  way = news.from else return news.strength == (if thread.is_alive() { posted } else { 0 })
+  teller = cell.at(before, lattice.neighbor(place, way))
+  thread.is_joined(teller.thread, way) and news.strength < topic(teller).strength
+}
+
+pub spec fn knows_honestly(here: Cell, place: u32, before: [Cell]) -> Bool {
+  is_honest(here.demand, here.posted_demand(), here.thread, place, before, c => c.demand)
+    and is_honest(here.supply, here.posted_supply(), here.thread, place, before, c => c.supply)
+}
+
+// Brings a cell's news up to date from its neighbors, as they were a tick ago.
+pub inline fn listen(edit here: Cell, place: u32, before: [Cell]) {
+  claim knows_honestly(here, place, before)
+  claim here.purse == old here.purse and here.tree == old here.tree
+  claim here.thread.vigor == old here.thread.vigor
+
+  if not here.thread.is_alive() {
+    here = Cell { purse: here.purse, tree: here.tree }
+    return
+  }
+
+  here.thread.stem = living(here.thread.stem, place, before)
+  here.thread.graft = living(here.thread.graft, place, before)
+  here.demand = News { strength: here.posted_demand() }
+  here.supply = News { strength: here.posted_supply() }
+
+  var joints: u8 = 0
+  for way in lattice.ways {
+    other = cell.at(before, lattice.neighbor(place, way))
+    if not here.thread.is_joined(other.thread, way) { continue }
+    loss = fading(here.thread, way)
+    here.demand = better(here.demand, other.demand, way, loss)
+    here.supply = better(here.supply, other.supply, way, loss)
+    joints += 1
+  }
+
+  here.thread.is_loose_end = joints < 2
+}
+
+// A tie to a dead thread is forgotten, or it would join the next thread to grow there for free.
+inline fn living(tie: Way?, place: u32, before: [Cell]) -> Way? {
+  way = try tie
+  if cell.at(before, lattice.neighbor(place, way)).thread.is_alive() { way } else { none }
+}
+
+// A thick cord loses less of the news than a hair does. So tips prefer it, and thicken it further.
+fn fading(thread: Thread, way: Way) -> u16 {
+  claim result > 0
+
+  straight = u16(30 + 1_200_000 / (min(thread.vigor, 1_000_000) + 15_000))
+  if lattice.is_diagonal(way) { straight * 7 / 5 } else { straight }
+}
+
+// A cell ignores the echo of its own news, so word of a deal that's gone soon dies out.
+fn better(known: News, heard: News, way: Way, loss: u16) -> News {
+  if heard.from == lattice.opposite(way) or heard.strength <= loss { return known }
+  if heard.strength - loss <= known.strength { return known }
+  News { strength: heard.strength - loss, from: way }
+}
