@@ -1,0 +1,142 @@
+// Where a tip goes next. It knows only the news in its own cell, and the feel of the soil nearby.
+import ./cell { Cell, News }
+import ./dice { Dice }
+import ./lattice { Heading, Spot, Way }
+import ./tip { Errand, Tip, full_load, growth_cost }
+import ./trade { Purse }
+
+// Soil with this much phosphorus is worth growing into, however crowded it is.
+const rich_soil = 8
+
+// Whether a tip has stayed where it was, or has gone one cell along a thread.
+pub spec fn keeps_to_threads(from: u32, to: Tip, cells: [Cell]) -> Bool {
+  way = to.came else return to.at == from
+  to.at == lattice.neighbor(from, way)
+    and cell.at(cells, from).thread.is_joined(cell.at(cells, to.at).thread, way)
+}
+
+// `roots` lists the cells that have a root in them.
+pub inline fn steer(edit tip: Tip, cells: [Cell], roots: [u32], edit dice: Dice) {
+  claim tip.purse.phosphorus == old tip.purse.phosphorus and tip.purse.sugar <= old tip.purse.sugar
+  claim keeps_to_threads(old tip.at, tip, cells) or (tip.errand == :spore and tip.purse == Purse {})
+
+  (tip.came, tip.reaching) = (none, none)
+  if tip.errand == :spore {
+    // The soil is full of spores, so an empty one may turn up beside any root.
+    if tip.purse == Purse {} {
+      tip.at = roots.get(Int(dice.roll() % count_of(roots))) else tip.at
+    }
+
+    return
+  }
+
+  here = cell.at(cells, tip.at)
+  if not here.thread.is_alive() {
+    (tip.errand, tip.purse.sugar) = (:spore, 0)
+    return
+  }
+
+  tip.errand = next_errand(tip, here, edit dice)
+  news = match tip.errand {
+    :sell => here.demand
+    :fetch => here.supply
+    else => News {}
+  }
+
+  if news.strength == 0 or dice.one_in(24) {
+    explore(edit tip, here, cells, edit dice)
+  } else if news.from is some(way) and walk(edit tip, here, way, cells) {
+    tip.heading = lattice.heading_of(way)
+  } else if tip.errand == :fetch {
+    burrow(edit tip, here, cells, edit dice)
+  }
+}
+
+inline fn count_of(roots: [u32]) -> u32 { max(u32.wrap(roots.size), 1) }
+
+fn next_errand(tip: Tip, here: Cell, edit dice: Dice) -> Errand {
+  (load, can_grow) = (tip.purse.phosphorus, tip.purse.sugar >= growth_cost)
+  if load >= full_load { return :sell }
+  match tip.errand {
+    :sell if load == 0 => if dice.one_in(4) { :scout } else { :fetch }
+    :scout if not can_grow or dice.one_in(200) => if load > 0 { :sell } else { :fetch }
+    :fetch if load > 0 and dice.one_in(60) => :sell
+    :fetch if can_grow and (here.supply.strength == 0 or dice.one_in(400)) => :scout
+    else => tip.errand
+  }
+}
+
+// Goes to a neighbor, if a thread leads there.
+inline fn walk(edit tip: Tip, here: Cell, way: Way, cells: [Cell]) -> ignorable Bool {
+  there = lattice.neighbor(tip.at, way)
+  if not here.thread.is_joined(cell.at(cells, there).thread, way) { return false }
+  (tip.at, tip.came) = (there, way)
+  true
+}
+
+// The turns that an explorer tries, in eighths of a circle, from the gentlest.
+const turns: [u8; 5] = [0, 1, 7, 2, 6]
+
+// An explorer holds its course along the threads, and grows wherever they run out or there's room
+// for a branch.
+inline fn explore(edit tip: Tip, here: Cell, cells: [Cell], edit dice: Dice) {
+  if dice.one_in(4) and branch(edit tip, here, cells) { return }
+
+  ahead = lattice.nearest_way(tip.heading +% u8(dice.below(49)) -% 24)
+  for turn in turns {
+    way = (ahead + turn) % 8
+    if walk(edit tip, here, way, cells) {
+      tip.heading +%= u8.wrap(lattice.turn_between(tip.heading, lattice.heading_of(way)) / 8)
+      return
+    }
+  }
+
+  // Every tip at this end bends it the same way, so that together they grow one thread.
+  var lie = Dice.new(tip.at, u32(here.thread.heading))
+  onward = here.thread.heading +% u8(lie.below(21)) -% 10
+  if here.thread.is_loose_end and not dice.one_in(8) and reach(edit tip, here, onward) { return }
+  tip.heading = u8.wrap(dice.roll())
+}
+
+// A thread has a bud every few cells, which can sprout if the soil in front of it is empty.
+inline fn branch(edit tip: Tip, here: Cell, cells: [Cell]) -> Bool {
+  var bud = Dice.new(tip.at, u32(here.thread.heading))
+  if not bud.one_in(4) { return false }
+  angle = u8(26 + bud.below(28))
+  heading = if bud.one_in(2) { here.thread.heading +% angle } else { here.thread.heading -% angle }
+  has_room(tip.at, here.thread.spot, heading, cells) and reach(edit tip, here, heading)
+}
+
+inline fn has_room(from: u32, start: Spot, heading: Heading, cells: [Cell]) -> Bool {
+  var place = from, spot = start
+  for _ in 0..4 {
+    stride = lattice.stride(spot, heading)
+    (place, spot) = (lattice.neighbor(place, stride.way), stride.spot)
+  }
+
+  for way in lattice.ways {
+    if cell.at(cells, lattice.neighbor(place, way)).thread.is_alive() { return false }
+  }
+
+  true
+}
+
+// A fetcher that has arrived at a find spreads into the rich soil around it.
+inline fn burrow(edit tip: Tip, here: Cell, cells: [Cell], edit dice: Dice) {
+  heading = u8.wrap(dice.roll())
+  there = cell.at(cells, lattice.neighbor(tip.at, lattice.stride(here.thread.spot, heading).way))
+  if there.purse.phosphorus >= rich_soil and not there.is_root() and not there.thread.is_alive() {
+    reach(edit tip, here, heading)
+  }
+}
+
+// Plans to grow, which the cell that's grown into has yet to allow.
+fn reach(edit tip: Tip, here: Cell, heading: Heading) -> ignorable Bool {
+  stride = lattice.stride(here.thread.spot, heading)
+  if tip.purse.sugar < growth_cost or lattice.is_margin(lattice.neighbor(tip.at, stride.way)) {
+    return false
+  }
+
+  (tip.reaching, tip.heading) = (stride, heading)
+  true
+}

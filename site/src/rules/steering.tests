@@ -1,0 +1,64 @@
+import ./thread { Thread }
+
+const east = Way(0)
+const west = Way(4)
+const middle = lattice.cell_at(10, 1)
+
+// A thread from column 5 to column 15, with a buyer to the west and a find to the east.
+fn signposted() -> List<Cell> {
+  var cells = List.filled(lattice.width * 3, Cell {})
+  for column in 5..=15 {
+    cells[lattice.width + column] = Cell {
+      thread: Thread { vigor: 900, stem: west, is_loose_end: column == 15 },
+      demand: News { strength: 900, from: west },
+      supply: News { strength: 900, from: east },
+    }
+  }
+
+  cells
+}
+
+// The same tip, steered with a hundred different throws of the dice.
+fn outcomes(start: Tip, cells: [Cell]) -> List<Tip> {
+  List.filled_by(100, seed => {
+    var tip = start, dice = Dice.new(u32(seed), 0)
+    steer(edit tip, cells, [77], edit dice)
+    tip
+  })
+}
+
+test "sellers turn toward the buyer, and fetchers toward the find" {
+  seller = Tip { at: middle, errand: :sell, purse: Purse { phosphorus: 4 }, heading: 0 }
+  expect outcomes(seller, signposted()).count(tip => tip.at == middle - 1) > 90
+
+  fetcher = Tip { at: middle, errand: :fetch, purse: Purse { sugar: 20 }, heading: 128 }
+  expect outcomes(fetcher, signposted()).count(tip => tip.at == middle + 1) > 90
+}
+
+test "a tip that's full goes to sell, and one that has sold out goes to look for more" {
+  full = Tip { at: middle, errand: :fetch, purse: Purse { phosphorus: 4 } }
+  expect outcomes(full, signposted()).all(tip => tip.errand == :sell)
+
+  sold_out = outcomes(Tip { at: middle, errand: :sell, purse: Purse { sugar: 40 } }, signposted())
+  expect 10 < sold_out.count(tip => tip.errand == :scout) < 40
+  expect sold_out.all(tip => tip.errand is :scout | :fetch)
+}
+
+test "a scout at a loose end reaches onward, if it has the sugar" {
+  scout = Tip { at: middle + 5, errand: :scout, purse: Purse { sugar: 20 } }
+  expect outcomes(scout, signposted()).count(tip => tip.target() == middle + 6) > 60
+  expect outcomes(Tip { ..scout, purse: Purse {} }, signposted()).all(tip => tip.reaching is none)
+}
+
+test "a stranded tip becomes a spore, which stays put until it has spilled its load" {
+  stranded = Tip { at: 3, errand: :sell, purse: Purse { sugar: 9, phosphorus: 2 } }
+  spore = Tip { at: 3, purse: Purse { phosphorus: 2 } }
+  expect outcomes(stranded, signposted()).all(tip => tip == spore)
+  expect outcomes(spore, signposted()).all(tip => tip == spore)
+  expect outcomes(Tip { at: 3 }, signposted()).all(tip => tip.at == 77)
+}
+
+test "nothing reaches into the margin" {
+  var tip = Tip { at: lattice.cell_at(1022, 1), purse: Purse { sugar: 20 } }
+  expect not reach(edit tip, Cell {}, 0) and reach(edit tip, Cell {}, 128)
+}
