@@ -94,7 +94,10 @@ inline fn explore(edit tip: Tip, here: Cell, cells: [Cell], edit dice: Dice) {
   // Every tip at this end bends it the same way, so that together they grow one thread.
   var lie = Dice.new(tip.at, u32(here.thread.heading))
   onward = here.thread.heading +% u8(lie.below(21)) -% 10
-  if here.thread.is_loose_end and not dice.one_in(8) and reach(edit tip, here, onward) { return }
+  if here.thread.is_loose_end and not dice.one_in(8) and reach(edit tip, here, onward, cells) {
+    return
+  }
+
   tip.heading = u8.wrap(dice.roll())
 }
 
@@ -104,7 +107,7 @@ inline fn branch(edit tip: Tip, here: Cell, cells: [Cell]) -> Bool {
   if not bud.one_in(4) { return false }
   angle = u8(26 + bud.below(28))
   heading = if bud.one_in(2) { here.thread.heading +% angle } else { here.thread.heading -% angle }
-  has_room(tip.at, here.thread.spot, heading, cells) and reach(edit tip, here, heading)
+  has_room(tip.at, here.thread.spot, heading, cells) and reach(edit tip, here, heading, cells)
 }
 
 inline fn has_room(from: u32, start: Spot, heading: Heading, cells: [Cell]) -> Bool {
@@ -126,14 +129,15 @@ inline fn burrow(edit tip: Tip, here: Cell, cells: [Cell], edit dice: Dice) {
   heading = u8.wrap(dice.roll())
   there = cell.at(cells, lattice.neighbor(tip.at, lattice.stride(here.thread.spot, heading).way))
   if there.purse.phosphorus >= rich_soil and not there.is_root() and not there.thread.is_alive() {
-    reach(edit tip, here, heading)
+    reach(edit tip, here, heading, cells)
   }
 }
 
 // Plans to grow, which the cell that's grown into has yet to allow.
-fn reach(edit tip: Tip, here: Cell, heading: Heading) -> ignorable Bool {
+inline fn reach(edit tip: Tip, here: Cell, heading: Heading, cells: [Cell]) -> ignorable Bool {
   stride = lattice.stride(here.thread.spot, heading)
-  if tip.purse.sugar < growth_cost or lattice.is_margin(lattice.neighbor(tip.at, stride.way)) {
+  there = lattice.neighbor(tip.at, stride.way)
+  if tip.purse.sugar < growth_cost or lattice.is_margin(there) or Int(there) >= cells.size {
     return false
   }
 

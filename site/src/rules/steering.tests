@@ -58,7 +58,9 @@ test "a stranded tip becomes a spore, which stays put until it has spilled its l
   expect outcomes(Tip { at: 3 }, signposted()).all(tip => tip.at == 77)
 }
 
-test "nothing reaches into the margin" {
-  var tip = Tip { at: lattice.cell_at(1022, 1), purse: Purse { sugar: 20 } }
-  expect not reach(edit tip, Cell {}, 0) and reach(edit tip, Cell {}, 128)
+test "nothing reaches into the margin, or out of the soil" {
+  var tip = Tip { at: lattice.cell_at(1022, 0), purse: Purse { sugar: 20 } }
+  expect not reach(edit tip, Cell {}, 0, signposted())
+  expect not reach(edit tip, Cell {}, 192, signposted())
+  expect reach(edit tip, Cell {}, 128, signposted())
 }

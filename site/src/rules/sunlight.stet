@@ -1,0 +1,33 @@
+// The only source of sugar: sunlight on a tree's leaves, which fills its roots.
+import ./cell { Cell, tree_count }
+import ./dice { Dice }
+
+// How well each tree's leaves are working, from 0 in deep shade to 255 in full sun.
+pub type Light = [u8; tree_count]
+pub const full_sun: Light = [255; tree_count]
+
+pub const most_per_tick = 2
+
+pub fn light_on(here: Cell, light: Light) -> u8 {
+  if here.tree is some(tree) { light[Int(tree)] } else { 0 }
+}
+
+// The most sugar that can appear in a cell in one tick.
+pub spec fn allowance(here: Cell, light: Light) -> Int {
+  if light_on(here, light) > 0 { most_per_tick } else { 0 }
+}
+
+// A root fills up to a level that depends on the light. Above that, the tree burns its sugar.
+pub fn shine(edit here: Cell, light: Light, edit dice: Dice) {
+  claim here.purse.sugar <= old here.purse.sugar + allowance(old here, light)
+  claim here.purse.phosphorus == old here.purse.phosphorus
+  claim here.tree == old here.tree and here.thread == old here.thread
+
+  if not here.is_root() { return }
+  brightness = u32(light_on(here, light))
+  if here.purse.sugar < brightness * 3 / 2 {
+    here.purse.sugar += u16((brightness * most_per_tick + dice.below(256)) / 256)
+  } else {
+    here.purse.sugar -= min(here.purse.sugar, 2)
+  }
+}
