@@ -1,0 +1,62 @@
+// The soil as it is on the first day: roots, and pockets of phosphorus for the fungus to find.
+import random { Rng }
+import shading { Vec2, noise, smoothstep, vec2 }
+import ./rules/cell { Cell }
+import ./rules/lattice { width }
+import ./rules/trade { Purse }
+import ./wood { Limb, between }
+
+pub const depth = 400
+
+// Thicker roots are corky, and don't trade.
+const thickest_feeder: F32 = 1.1
+
+pub fn soil(roots: [Limb], edit rng: Rng) -> List<Cell> {
+  var cells = List.filled(width * depth, Cell {})
+  for _ in 0..44 {
+    bury(edit cells, somewhere(edit rng, 70), between(edit rng, 7, 14), 700)
+  }
+
+  for _ in 0..420 {
+    bury(edit cells, somewhere(edit rng, 12), between(edit rng, 1.3, 2.6), 120)
+  }
+
+  for limb in roots {
+    if limb.from_radius <= thickest_feeder { lay(edit cells, limb) }
+  }
+
+  cells
+}
+
+fn somewhere(edit rng: Rng, top: F32) -> Vec2 {
+  vec2(between(edit rng, 20, width - 20), between(edit rng, top, depth - 30))
+}
+
+// The cell at a place, unless that's outside the soil or in its margin.
+pub fn cell_under(at: Vec2) -> u32? {
+  (column, row) = (try at.x.floor().to_int(), try at.y.floor().to_int())
+  if not (1 <= column < width - 1 and 0 <= row < depth) { return none }
+  lattice.cell_at(u32(column), u32(row))
+}
+
+// A ragged lens of ore, which has `richest` grains in each cell at its middle.
+fn bury(edit cells: [Cell], center: Vec2, radius: F32, richest: F32) {
+  reach = (radius * 1.8).to_int_clamped(1, 64)
+  for y in -reach..=reach {
+    for x in -reach..=reach {
+      at = center + vec2(F32(x), F32(y))
+      place = cell_under(at) else continue
+      distance = vec2(F32(x) * 0.8, F32(y) * 1.2).length() / radius + noise(at * 0.17) * 0.8 - 0.4
+      grains = u16((richest * smoothstep(1, 0.1, distance)).to_int_clamped(0, 10_000))
+      edit purse = cells[Int(place)].purse
+      purse.phosphorus = max(purse.phosphorus, grains)
+    }
+  }
+}
+
+fn lay(edit cells: [Cell], limb: Limb) {
+  for k in 0..4 {
+    place = cell_under(limb.from.mix(limb.to, F32(k) / 4)) else continue
+    cells[Int(place)] = Cell { tree: limb.tree, purse: Purse { sugar: 380, phosphorus: 6 } }
+  }
+}
