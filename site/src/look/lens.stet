@@ -1,0 +1,30 @@
+// What every shader needs to know about the frame, and the colors and shapes that they share.
+import shading { Camera2d, Rgb, Vec2, rgb, saturate, vec2 }
+import ../rules/cell { Cell }
+import ../rules/lattice
+
+pub const gold = rgb(1, 0.56, 0.07)
+pub const violet = rgb(0.42, 0.13, 1)
+
+// `pixel` is the width of one pixel, in cells. `progress` runs from 0 to 1 between two ticks.
+pub data Lens { camera: Camera2d, pixel: F32, time: F32, progress: F32 }
+
+pub fn Lens.shows(self, at: Vec2, margin: F32) -> Bool {
+  from_middle = (at - @camera.top_left - @camera.size / 2).abs()
+  from_middle.x < @camera.size.x / 2 + margin and from_middle.y < @camera.size.y / 2 + margin
+}
+
+// How much of a pixel a shape covers, when the pixel's middle is this far outside it.
+pub fn Lens.coverage(self, outside: F32) -> F32 { saturate(0.5 - outside / @pixel) }
+
+// The point that a cell's thread passes through.
+pub inline fn knot(cells: [Cell], place: u32) -> Vec2 {
+  spot = cell.at(cells, place).thread.spot
+  vec2(F32(lattice.column_of(place)), F32(lattice.row_of(place)))
+    + vec2(F32(spot.x), F32(spot.y)) / 256
+}
+
+// How far along a line its nearest point to `at` is, from 0 to 1.
+pub fn along(at: Vec2, from: Vec2, to: Vec2) -> F32 {
+  saturate((at - from).dot(to - from) / max((to - from).length_squared(), 0.0001))
+}

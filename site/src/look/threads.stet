@@ -1,0 +1,64 @@
+// The living threads, from hairs to cords.
+import gpu
+import graphics { RenderPass }
+import shading { Quad, Rgb, Vec2, ln, rgb, saturate, smoothstep }
+import ../rules/cell { Cell }
+import ../rules/lattice
+import ./lens { Lens, along, knot }
+
+// The piece of thread between two cells.
+pub data Strand { from: Vec2, to: Vec2, radius: F32, color: Rgb }
+
+pub fn new_strands(cell_count: Size) -> gpu.Buffer<Strand> {
+  nothing = Strand { from: Vec2.zero(), to: Vec2.zero(), radius: 0, color: shading.black }
+  gpu.Buffer.filled(cell_count * 2, nothing)
+}
+
+// Most cells are bare, so the strands that show are first gathered at the front of a Buffer.
+// Returns how many there are.
+pub fn gather(
+  edit strands: gpu.Buffer<Strand>,
+  cells: gpu.Buffer<Cell>,
+  lens: Lens,
+) -> gpu.Value<u32> {
+  gpu.filter(edit strands, strands.size, k => strand(cells.items(), u32.wrap(k), lens))
+}
+
+// Each cell has two numbers: an even one for its stem, and an odd one for its graft.
+inline fn strand(cells: [Cell], number: u32, lens: Lens) -> Strand? {
+  place = number / 2
+  here = cell.at(cells, place)
+  way = try (if number % 2 == 0 { here.thread.stem } else { here.thread.graft })
+  other = lattice.neighbor(place, way)
+  vigor = min(here.thread.vigor, cell.at(cells, other).thread.vigor)
+  from = knot(cells, place)
+  if vigor == 0 or not lens.shows(from, 4) { return none }
+  Strand { from, to: knot(cells, other), radius: radius_of(vigor), color: color_of(vigor) }
+}
+
+pub fn radius_of(vigor: u32) -> F32 { 0.1 + (F32(vigor) / 700_000).sqrt() }
+
+// A healthy thread is pale, and a starving one browns and fades.
+fn color_of(vigor: u32) -> Rgb {
+  health = smoothstep(0, 900, F32(vigor))
+  rgb(0.1, 0.04, 0.015).mix(rgb(0.34, 0.33, 0.3), health)
+    * (0.6 + saturate(ln(1 + F32(vigor) / 4000) / 6))
+}
+
+pub fn draw(edit pass: RenderPass, strands: gpu.Buffer<Strand>, count: gpu.Value<u32>, lens: Lens) {
+  // Strands overlap at their ends, so they're blended by :max, which leaves no beads there.
+  pass.draw_quads(
+    strands,
+    :max,
+    strand => Quad.stroke(strand.from, strand.to, strand.radius + lens.pixel),
+    (pixel, strand) => {
+      at = pixel.position_2d()
+      distance = (at - strand.from.mix(strand.to, along(at, strand.from, strand.to))).length()
+
+      // A hair that's thinner than a pixel is drawn a pixel wide, and fainter.
+      radius = max(strand.radius, lens.pixel / 2)
+      (strand.color * (lens.coverage(distance - radius) * strand.radius / radius)).opaque()
+    },
+    only_first: copy count,
+  )
+}
