@@ -1,8 +1,10 @@
 // The soil as it is on the first day: roots, and pockets of phosphorus for the fungus to find.
 import random { Rng }
 import shading { Vec2, noise, smoothstep, vec2 }
-import ./rules/cell { Cell }
+import ./rules/almond { Almond }
+import ./rules/cell { Cell, tree_count }
 import ./rules/lattice { width }
+import ./rules/lump { Lump }
 import ./rules/trade { Purse }
 import ./wood { Limb, between }
 
@@ -26,6 +28,13 @@ pub fn soil(roots: [Limb], edit rng: Rng) -> List<Cell> {
   }
 
   cells
+}
+
+// The almonds start at all stages of ripeness, so that they don't all fall at once.
+pub fn crop(edit rng: Rng) -> List<Almond> {
+  List.filled_by(tree_count * almond.per_tree, _ => Almond {
+    lump: Lump { phosphorus: u32(rng.below(almond.ripe)) },
+  })
 }
 
 fn somewhere(edit rng: Rng, top: F32) -> Vec2 {

@@ -19,7 +19,8 @@ pub fn World.new(seed: Int) -> World {
     crowns.append(wood.crown(TreeId(tree), edit rng))
   }
 
-  market = Market.new(planting.soil(roots, edit rng), List.filled(tip_count, Tip { at: 0 }))
+  spores = List.filled(tip_count, Tip { at: 0 })
+  market = Market.new(planting.soil(roots, edit rng), spores, planting.crop(edit rng))
   World { market, limbs: roots + crowns }
 }
 

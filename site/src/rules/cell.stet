@@ -1,4 +1,5 @@
 // One cell of soil, and the news that it posts.
+import ./dice { Dice }
 import ./lattice { Way }
 import ./thread { Thread }
 import ./trade { Purse }
@@ -27,22 +28,29 @@ const bargain_price = 2
 
 // The strength of the news that starts here, for sellers.
 pub fn Cell.posted_demand(self) -> u16 {
-  if @is_root() { loudness(@purse.bid(), 12) } else { 0 }
+  if @is_root() { loudness(@purse.bid()) } else { 0 }
 }
 
 // The same, for tips that are looking for phosphorus.
 pub fn Cell.posted_supply(self) -> u16 {
   if @is_root() and @purse.ask() > bargain_price { return 0 }
-  loudness(u32(@purse.phosphorus) / 4, 12)
+  loudness(u32(@purse.phosphorus) / 4)
 }
 
-// Even a poor deal is heard far away, and a better one is always heard farther. `middling` is the
-// amount that's halfway between the two.
-fn loudness(amount: u32, middling: u32) -> u16 {
+// Even a poor deal is heard far away, and a better one is heard farther.
+fn loudness(amount: u32) -> u16 {
   if amount == 0 { return 0 }
   capped = min(amount, 1000)
-  u16(25_000 + 40_000 * capped / (capped + middling))
+  u16(25_000 + 40_000 * capped / (capped + 12))
 }
 
 // Past the top or the bottom of the soil, there's only a bare cell.
 pub inline fn at(cells: [Cell], place: u32) -> Cell { cells.get(Int(place)) else Cell {} }
+
+// One of the listed cells, at random.
+pub inline fn any_root(roots: [u32], edit dice: Dice) -> u32 {
+  roots.get(Int(dice.below(max(u32.wrap(roots.size), 1)))) else 0
+}
+
+// All of the phosphorus in the soil and the roots.
+pub spec fn buried(cells: [Cell]) -> Int { cells.sum(here => Int(here.purse.phosphorus)) }

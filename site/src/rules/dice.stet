@@ -12,6 +12,7 @@ pub fn Dice.roll(edit self) -> u32 {
 
 pub fn Dice.below(edit self, limit: u32) -> u32 {
   require limit > 0
+  claim result < limit
 
   @roll() % limit
 }

@@ -8,7 +8,7 @@ import ./thread { vigor_per_grain }
 import ./tip { Tip, cell_energy, tip_energy }
 
 pub spec fn phosphorus(tips: [Tip], cells: [Cell]) -> Int {
-  tips.sum(tip => Int(tip.purse.phosphorus)) + cells.sum(here => Int(here.purse.phosphorus))
+  tips.sum(tip => Int(tip.purse.phosphorus)) + cell.buried(cells)
 }
 
 // All of the sugar, and all of the thread that sugar has paid for.

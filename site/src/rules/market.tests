@@ -14,7 +14,7 @@ fn seedbed() -> Market {
     }
   }
 
-  Market.new(cells, List.filled(300, Tip { at: 0 }))
+  Market.new(cells, List.filled(300, Tip { at: 0 }), [])
 }
 
 fn run(edit market: Market, ticks: Int, light: Light = sunlight.full_sun) {

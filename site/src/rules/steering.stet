@@ -23,10 +23,7 @@ pub inline fn steer(edit tip: Tip, cells: [Cell], roots: [u32], edit dice: Dice)
   (tip.came, tip.reaching) = (none, none)
   if tip.errand == :spore {
     // The soil is full of spores, so an empty one may turn up beside any root.
-    if tip.purse == Purse {} {
-      tip.at = roots.get(Int(dice.roll() % count_of(roots))) else tip.at
-    }
-
+    if tip.purse == Purse {} { tip.at = cell.any_root(roots, edit dice) }
     return
   }
 
@@ -51,8 +48,6 @@ pub inline fn steer(edit tip: Tip, cells: [Cell], roots: [u32], edit dice: Dice)
     burrow(edit tip, here, cells, edit dice)
   }
 }
-
-inline fn count_of(roots: [u32]) -> u32 { max(u32.wrap(roots.size), 1) }
 
 fn next_errand(tip: Tip, here: Cell, edit dice: Dice) -> Errand {
   (load, can_grow) = (tip.purse.phosphorus, tip.purse.sugar >= growth_cost)

@@ -1,0 +1,93 @@
+// What the trees want phosphorus for. An almond fills from its tree's roots and falls, and then a
+// worm drags it under, where it rots into a new pocket for the fungus to find.
+import ./cell { Cell, TreeId, buried, tree_count }
+import ./dice { Dice }
+import ./lattice
+import ./lump { Lump }
+import ./sunlight { Light }
+
+pub const per_tree = 16
+pub const ripe = 60_000
+
+// The ages, in ticks since it fell, at which an almond lands and at which it starts to rot.
+pub const landing_age = 40
+pub const burial_age = 460
+
+// Below this much light, a tree gives up on its crop.
+const gloom = 64
+
+const roots_per_tick = 160
+
+pub data Almond { lump: Lump, has_fallen: Bool = false }
+
+pub spec fn in_almonds(almonds: [Almond]) -> Int {
+  almonds.sum(almond => Int(almond.lump.phosphorus))
+}
+
+// The almonds are kept in order of their trees.
+pub fn tree_of(number: Size) -> TreeId { u8(number / per_tree % tree_count) }
+
+// One tick for the whole crop. `roots` lists the cells that have a root in them.
+pub inline fn tend(
+  edit almonds: [Almond],
+  edit cells: [Cell],
+  roots: [u32],
+  light: Light,
+  tick: u32,
+) {
+  claim in_almonds(almonds) + buried(cells) == in_almonds(old almonds) + buried(old cells)
+
+  var dice = Dice.new(tick, 0)
+  for _ in 0..roots_per_tick {
+    invariant in_almonds(almonds) + buried(cells) == in_almonds(old almonds) + buried(old cells)
+
+    place = Int(cell.any_root(roots, edit dice))
+    tree = cells.get(place)?.tree else continue
+    number = Int(tree) * per_tree + Int(dice.below(per_tree))
+    if number < almonds.size {
+      share_sap(edit almonds[number], edit cells[place], light[Int(tree)])
+    }
+  }
+
+  rows = u32.wrap(cells.size / lattice.width)
+  for number in 0..almonds.size {
+    invariant in_almonds(almonds) + buried(cells) == in_almonds(old almonds) + buried(old cells)
+
+    almonds[number].age(edit cells, tree_of(number), rows, edit dice)
+  }
+}
+
+// In the sun, an almond draws half of a root's phosphorus. In the shade the sap runs the other way,
+// and the root has the crop's phosphorus to sell.
+fn share_sap(edit almond: Almond, edit root: Cell, brightness: u8) {
+  if almond.has_fallen or almond.lump.phosphorus >= ripe { return }
+  if brightness < gloom {
+    almond.lump.give(edit root, 40 - u32(min(root.purse.phosphorus, 40)))
+    return
+  }
+
+  grains = root.purse.phosphorus - root.purse.phosphorus / 2
+  root.purse.phosphorus -= grains
+  almond.lump.phosphorus += grains
+}
+
+inline fn Almond.age(edit self, edit cells: [Cell], tree: TreeId, rows: u32, edit dice: Dice) {
+  claim @lump.phosphorus + buried(cells) == old @lump.phosphorus + buried(old cells)
+
+  if not @has_fallen {
+    if @lump.phosphorus < ripe { return }
+    (@has_fallen, @lump.age, @lump.bed) = (true, 0, grave_near(tree, rows, edit dice))
+  } else if @lump.phosphorus == 0 {
+    @has_fallen = false
+  } else {
+    @lump.age +%= 1
+    if @lump.age >= burial_age { @lump.dissolve(edit cells, 13, 300, edit dice) }
+  }
+}
+
+// Anywhere below the topsoil, under this tree or as far off as its neighbors.
+fn grave_near(tree: TreeId, rows: u32, edit dice: Dice) -> u32 {
+  left = u32(tree) * 190 + 24
+  column = left + dice.below(406)
+  lattice.cell_at(column, rows / 4 +% dice.below(rows / 8 * 5 + 1))
+}

@@ -1,0 +1,36 @@
+// A lump of phosphorus that dissolves into the soil: a fallen almond, or a pellet of fertilizer.
+import ./cell { Cell, buried }
+import ./dice { Dice }
+import ./lattice
+import ./trade { most_grains }
+
+// `bed` is the cell where it comes to rest, and `age` is the number of ticks since it was dropped.
+pub data Lump { phosphorus: u32 = 0, bed: u32 = 0, age: u32 = 0 }
+
+// Gives up to `portion` grains to one cell of soil, which is within `radius` of the lump's bed.
+pub inline fn Lump.dissolve(
+  edit self,
+  edit cells: [Cell],
+  radius: u32,
+  portion: u32,
+  edit dice: Dice,
+) {
+  claim @phosphorus + buried(cells) == old @phosphorus + buried(old cells)
+
+  across = scatter(radius, edit dice)
+  place = @bed +% across +% scatter(radius * 2 / 3, edit dice) *% lattice.width
+  if Int(place) >= cells.size or cells[Int(place)].is_root() or lattice.is_margin(place) { return }
+  @give(edit cells[Int(place)], portion)
+}
+
+pub fn Lump.give(edit self, edit here: Cell, portion: u32) {
+  grains = min(min(portion, @phosphorus), most_grains - u32(here.purse.phosphorus))
+  @phosphorus -= grains
+  here.purse.phosphorus += u16(grains)
+}
+
+// An offset that's most often small. A negative one has wrapped around.
+fn scatter(radius: u32, edit dice: Dice) -> u32 {
+  limit = radius % 64 + 1
+  dice.below(limit) -% dice.below(limit)
+}
