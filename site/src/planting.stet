@@ -11,12 +11,12 @@ import ./wood { Limb, between }
 pub const depth = 400
 
 // Thicker roots are corky, and don't trade.
-const thickest_feeder: F32 = 1.1
+const thickest_feeder: F32 = 0.8
 
 pub fn soil(roots: [Limb], edit rng: Rng) -> List<Cell> {
   var cells = List.filled(width * depth, Cell {})
-  for _ in 0..44 {
-    bury(edit cells, somewhere(edit rng, 70), between(edit rng, 7, 14), 700)
+  for _ in 0..60 {
+    bury(edit cells, somewhere(edit rng, 125), between(edit rng, 5, 10), 450)
   }
 
   for _ in 0..420 {
@@ -38,7 +38,7 @@ pub fn crop(edit rng: Rng) -> List<Almond> {
 }
 
 fn somewhere(edit rng: Rng, top: F32) -> Vec2 {
-  vec2(between(edit rng, 20, width - 20), between(edit rng, top, depth - 30))
+  vec2(between(edit rng, 20, width - 20), between(edit rng, top, depth - 45))
 }
 
 // The cell at a place, unless that's outside the soil or in its margin.
@@ -64,8 +64,8 @@ fn bury(edit cells: [Cell], center: Vec2, radius: F32, richest: F32) {
 }
 
 fn lay(edit cells: [Cell], limb: Limb) {
-  for k in 0..4 {
-    place = cell_under(limb.from.mix(limb.to, F32(k) / 4)) else continue
-    cells[Int(place)] = Cell { tree: limb.tree, purse: Purse { sugar: 380, phosphorus: 6 } }
+  for k in 0..2 {
+    place = cell_under(limb.from.mix(limb.to, F32(k) / 2)) else continue
+    cells[Int(place)] = Cell { tree: limb.tree, purse: Purse { sugar: 1275, phosphorus: 20 } }
   }
 }

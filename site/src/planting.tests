@@ -12,7 +12,7 @@ test "each tree has plenty of root to trade with, all beneath it" {
       count += 1
     }
 
-    expect 800 < count < 4000
+    expect 350 < count < 2000
   }
 }
 

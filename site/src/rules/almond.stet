@@ -7,7 +7,7 @@ import ./lump { Lump }
 import ./sunlight { Light }
 
 pub const per_tree = 16
-pub const ripe = 60_000
+pub const ripe = 30_000
 
 // The ages, in ticks since it fell, at which an almond lands and at which it starts to rot.
 pub const landing_age = 40
@@ -16,7 +16,7 @@ pub const burial_age = 460
 // Below this much light, a tree gives up on its crop.
 const gloom = 64
 
-const roots_per_tick = 160
+const roots_per_tick = 80
 
 pub data Almond { lump: Lump, has_fallen: Bool = false }
 
@@ -81,13 +81,12 @@ inline fn Almond.age(edit self, edit cells: [Cell], tree: TreeId, rows: u32, edi
     @has_fallen = false
   } else {
     @lump.age +%= 1
-    if @lump.age >= burial_age { @lump.dissolve(edit cells, 13, 300, edit dice) }
+    if @lump.age >= burial_age { @lump.dissolve(edit cells, 9, 120, edit dice) }
   }
 }
 
-// Anywhere below the topsoil, under this tree or as far off as its neighbors.
+// Somewhere below the roots, under this tree or halfway to its neighbors.
 fn grave_near(tree: TreeId, rows: u32, edit dice: Dice) -> u32 {
-  left = u32(tree) * 190 + 24
-  column = left + dice.below(406)
-  lattice.cell_at(column, rows / 4 +% dice.below(rows / 8 * 5 + 1))
+  column = u32(tree) * 228 + 20 + dice.below(300)
+  lattice.cell_at(column, rows / 4 + dice.below(rows / 16 * 9 + 1))
 }

@@ -46,7 +46,7 @@ test "a ripe almond falls, rots around its grave, and makes way for another" {
   for place, here in cells {
     across = Int(lattice.column_of(u32(place))) - lattice.column_of(grave)
     down = Int(lattice.row_of(u32(place))) - lattice.row_of(grave)
-    if across.abs() <= 13 and down.abs() <= 8 { nearby += here.purse.phosphorus }
+    if across.abs() <= 9 and down.abs() <= 6 { nearby += here.purse.phosphorus }
   }
 
   expect nearby == ripe

@@ -12,13 +12,17 @@ pub type TreeId = u8 where it < tree_count
 pub data News { strength: u16 = 0, from: Way? = none }
 
 // If a tree has a root here, the purse is that root's. Otherwise it holds the soil's phosphorus.
-// `demand` is news of a good price for phosphorus, and `supply` is news of where to get it cheaply.
+// There are three kinds of news: `demand` is of a good price for phosphorus, `supply` is of where
+// to get it cheaply, and `frontier` is of a thread that's growing into new ground. `crowd` is how
+// many tips were here in the last tick.
 pub data Cell {
   purse: Purse = Purse {},
   tree: TreeId? = none,
+  crowd: u8 = 0,
   thread: Thread = Thread {},
   demand: News = News {},
   supply: News = News {},
+  frontier: News = News {},
 }
 
 pub fn Cell.is_root(self) -> Bool { @tree is not none }
@@ -31,10 +35,19 @@ pub fn Cell.posted_demand(self) -> u16 {
   if @is_root() { loudness(@purse.bid()) } else { 0 }
 }
 
-// The same, for tips that are looking for phosphorus.
+// The same for fetchers. A find sounds poorer the more tips there are to share it.
 pub fn Cell.posted_supply(self) -> u16 {
   if @is_root() and @purse.ask() > bargain_price { return 0 }
-  loudness(u32(@purse.phosphorus) / 4)
+  loudness((u32(@purse.phosphorus) + 8) / 3 / (4 + u32(@crowd)))
+}
+
+// The same for scouts. An end that's still being fed calls them, and calls louder the farther it is
+// from the market, so that they push outward.
+pub fn Cell.posted_frontier(self) -> u16 {
+  is_growing = @thread.is_loose_end and @thread.vigor >= 400
+  if not is_growing or @crowd > 30 or @purse.phosphorus > 0 { return 0 }
+  remoteness = 60_000 - u32(@demand.strength).clamp(30_000, 60_000)
+  u16(20_000 + remoteness * 3 / 2)
 }
 
 // Even a poor deal is heard far away, and a better one is heard farther.

@@ -8,7 +8,7 @@ const rows = 24
 fn seedbed() -> Market {
   var cells = List.filled(lattice.width * rows, Cell {})
   for row in 0..rows {
-    cells[Int(cell_at(100, u32(row)))] = Cell { tree: TreeId(0), purse: Purse { sugar: 380 } }
+    cells[Int(cell_at(100, u32(row)))] = Cell { tree: TreeId(0), purse: Purse { sugar: 1275 } }
     for column in 115..120 {
       cells[Int(cell_at(u32(column), u32(row)))].purse.phosphorus = 50
     }

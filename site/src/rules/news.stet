@@ -3,24 +3,20 @@ import ./cell { Cell, News }
 import ./lattice { Way }
 import ./thread { Thread }
 
-// Whether a cell at `place` could have come by this news honestly. Either it's the cell's own, or
-// it's fainter than what a neighbor knew, and a living thread joins the two.
-pub spec fn is_honest(
-  news: News,
-  posted: u16,
-  thread: Thread,
-  place: u32,
-  before: [Cell],
-  topic: fn(Cell) -> News,
-) -> Bool {
-  way = news.from else return news.strength == (if thread.is_alive() { posted } else { 0 })
-  teller = cell.at(before, lattice.neighbor(place, way))
-  thread.is_joined(teller.thread, way) and news.strength < topic(teller).strength
+// Whether a cell at `place` has come by all of its news honestly. Each piece is either its own, or
+// is fainter than what a neighbor knew, and a living thread joins the two.
+pub spec fn knows_honestly(here: Cell, place: u32, before: [Cell]) -> Bool {
+  was_passed_on(here, place, before, c => c.demand)
+    and was_passed_on(here, place, before, c => c.supply)
+    and was_passed_on(here, place, before, c => c.frontier)
+    and (here.demand.from is not none or here.demand.strength <= here.posted_demand())
+    and (here.supply.from is not none or here.supply.strength <= here.posted_supply())
 }
 
-pub spec fn knows_honestly(here: Cell, place: u32, before: [Cell]) -> Bool {
-  is_honest(here.demand, here.posted_demand(), here.thread, place, before, c => c.demand)
-    and is_honest(here.supply, here.posted_supply(), here.thread, place, before, c => c.supply)
+spec fn was_passed_on(here: Cell, place: u32, before: [Cell], topic: fn(Cell) -> News) -> Bool {
+  way = topic(here).from else return here.thread.is_alive() or topic(here).strength == 0
+  teller = cell.at(before, lattice.neighbor(place, way))
+  here.thread.is_joined(teller.thread, way) and topic(here).strength < topic(teller).strength
 }
 
 // Brings a cell's news up to date from its neighbors, as they were a tick ago.
@@ -36,6 +32,9 @@ pub inline fn listen(edit here: Cell, place: u32, before: [Cell]) {
 
   here.thread.stem = living(here.thread.stem, place, before)
   here.thread.graft = living(here.thread.graft, place, before)
+
+  // This one goes first, since it depends on the demand that the cell knew of.
+  here.frontier = News { strength: here.posted_frontier() }
   here.demand = News { strength: here.posted_demand() }
   here.supply = News { strength: here.posted_supply() }
 
@@ -46,6 +45,7 @@ pub inline fn listen(edit here: Cell, place: u32, before: [Cell]) {
     loss = fading(here.thread, way)
     here.demand = better(here.demand, other.demand, way, loss)
     here.supply = better(here.supply, other.supply, way, loss)
+    here.frontier = better(here.frontier, other.frontier, way, loss)
     joints += 1
   }
 

@@ -66,6 +66,13 @@ test "rich soil is advertised, and so is a root's phosphorus if it's short of su
   expect Cell { tree: TreeId(0), purse: Purse { sugar: 400, phosphorus: 40 } }.posted_supply() == 0
 }
 
+test "a growing end calls scouts, and calls louder far from the market" {
+  near = Cell { thread: Thread { vigor: 700 }, demand: News { strength: 55_000 } }
+  far = Cell { ..near, demand: News { strength: 40_000 } }
+  expect 0 < near.posted_frontier() < far.posted_frontier()
+  expect Cell { ..far, thread: Thread { vigor: 100 } }.posted_frontier() == 0
+}
+
 test "a cord carries news farther than a hair" {
   expect fading(Thread { vigor: 200_000 }, west) * 2 < fading(Thread { vigor: 500 }, west)
 }

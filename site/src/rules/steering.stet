@@ -20,44 +20,65 @@ pub inline fn steer(edit tip: Tip, cells: [Cell], roots: [u32], edit dice: Dice)
   claim tip.purse.phosphorus == old tip.purse.phosphorus and tip.purse.sugar <= old tip.purse.sugar
   claim keeps_to_threads(old tip.at, tip, cells) or (tip.errand == :spore and tip.purse == Purse {})
 
-  (tip.came, tip.reaching) = (none, none)
+  came = tip.came.take()
+  tip.reaching = none
+  here = cell.at(cells, tip.at)
   if tip.errand == :spore {
     // The soil is full of spores, so an empty one may turn up beside any root.
     if tip.purse == Purse {} { tip.at = cell.any_root(roots, edit dice) }
     return
   }
 
-  here = cell.at(cells, tip.at)
-  if not here.thread.is_alive() {
-    (tip.errand, tip.purse.sugar) = (:spore, 0)
+  tip.errand = next_errand(tip, here, edit dice)
+  if tip.errand == :spore {
+    tip.purse.sugar = 0
     return
   }
 
-  tip.errand = next_errand(tip, here, edit dice)
-  news = match tip.errand {
-    :sell => here.demand
-    :fetch => here.supply
-    else => News {}
-  }
+  news = news_for(tip.errand, here)
+  mind_the_crowd(edit tip, here.crowd, news, edit dice)
+  if sprout(edit tip, here, cells, edit dice) { return }
 
-  if news.strength == 0 or dice.one_in(24) {
-    explore(edit tip, here, cells, edit dice)
+  is_at_the_front = tip.errand == :scout and news.from is none
+  if tip.roaming > 0 or news.strength == 0 or is_at_the_front {
+    explore(edit tip, came, here, cells, edit dice)
   } else if news.from is some(way) and walk(edit tip, here, way, cells) {
     tip.heading = lattice.heading_of(way)
-  } else if tip.errand == :fetch {
-    burrow(edit tip, here, cells, edit dice)
   }
 }
 
 fn next_errand(tip: Tip, here: Cell, edit dice: Dice) -> Errand {
   (load, can_grow) = (tip.purse.phosphorus, tip.purse.sugar >= growth_cost)
+
+  // A tip that has nothing, or that has heard of no buyer, gives up sooner or later.
+  is_hopeless = here.demand.strength == 0 or (load == 0 and not can_grow)
+  if not here.thread.is_alive() or (is_hopeless and dice.one_in(150)) { return :spore }
   if load >= full_load { return :sell }
   match tip.errand {
-    :sell if load == 0 => if dice.one_in(4) { :scout } else { :fetch }
-    :scout if not can_grow or dice.one_in(200) => if load > 0 { :sell } else { :fetch }
+    :sell if load == 0 => if dice.one_in(3) { :scout } else { :fetch }
+    :scout if not can_grow or dice.one_in(500) => if load > 0 { :sell } else { :fetch }
     :fetch if load > 0 and dice.one_in(60) => :sell
     :fetch if can_grow and (here.supply.strength == 0 or dice.one_in(400)) => :scout
     else => tip.errand
+  }
+}
+
+fn news_for(errand: Errand, here: Cell) -> News {
+  match errand {
+    :sell => here.demand
+    :fetch => here.supply
+    else => here.frontier
+  }
+}
+
+// Tips that all follow the same news would pile up in one cell. So those in a crush, or in a long
+// queue for the deal itself, go their own ways for a while.
+fn mind_the_crowd(edit tip: Tip, crowd: u8, news: News, edit dice: Dice) {
+  room: u32 = if news.from is none { 3 } else { 40 }
+  if tip.roaming > 0 {
+    tip.roaming -= 1
+  } else if dice.below(u32(crowd) + 1) > room or dice.one_in(400) {
+    (tip.roaming, tip.heading) = (u8(dice.below(50)), u8.wrap(dice.roll()))
   }
 }
 
@@ -72,16 +93,13 @@ inline fn walk(edit tip: Tip, here: Cell, way: Way, cells: [Cell]) -> ignorable 
 // The turns that an explorer tries, in eighths of a circle, from the gentlest.
 const turns: [u8; 5] = [0, 1, 7, 2, 6]
 
-// An explorer holds its course along the threads, and grows wherever they run out or there's room
-// for a branch.
-inline fn explore(edit tip: Tip, here: Cell, cells: [Cell], edit dice: Dice) {
-  if dice.one_in(4) and branch(edit tip, here, cells) { return }
-
+// An explorer holds its course along the threads, and grows where they run out.
+inline fn explore(edit tip: Tip, came: Way?, here: Cell, cells: [Cell], edit dice: Dice) {
   ahead = lattice.nearest_way(tip.heading +% u8(dice.below(49)) -% 24)
   for turn in turns {
     way = (ahead + turn) % 8
-    if walk(edit tip, here, way, cells) {
-      tip.heading +%= u8.wrap(lattice.turn_between(tip.heading, lattice.heading_of(way)) / 8)
+    if came != lattice.opposite(way) and walk(edit tip, here, way, cells) {
+      tip.heading +%= u8.wrap(lattice.turn_between(tip.heading, lattice.heading_of(way)) / 24)
       return
     }
   }
@@ -94,6 +112,15 @@ inline fn explore(edit tip: Tip, here: Cell, cells: [Cell], edit dice: Dice) {
   }
 
   tip.heading = u8.wrap(dice.roll())
+}
+
+// Tries to start a new thread from the side of this one.
+inline fn sprout(edit tip: Tip, here: Cell, cells: [Cell], edit dice: Dice) -> Bool {
+  match tip.errand {
+    :scout => dice.one_in(4) and branch(edit tip, here, cells)
+    :fetch => here.crowd > 2 and burrow(edit tip, here, cells, edit dice)
+    else => false
+  }
 }
 
 // A thread has a bud every few cells, which can sprout if the soil in front of it is empty.
@@ -119,13 +146,12 @@ inline fn has_room(from: u32, start: Spot, heading: Heading, cells: [Cell]) -> B
   true
 }
 
-// A fetcher that has arrived at a find spreads into the rich soil around it.
-inline fn burrow(edit tip: Tip, here: Cell, cells: [Cell], edit dice: Dice) {
+// Fetchers that are crowded at a find spread into the rich soil around it.
+inline fn burrow(edit tip: Tip, here: Cell, cells: [Cell], edit dice: Dice) -> Bool {
   heading = u8.wrap(dice.roll())
   there = cell.at(cells, lattice.neighbor(tip.at, lattice.stride(here.thread.spot, heading).way))
-  if there.purse.phosphorus >= rich_soil and not there.is_root() and not there.thread.is_alive() {
-    reach(edit tip, here, heading, cells)
-  }
+  is_worth_it = there.purse.phosphorus >= rich_soil and not there.is_root()
+  is_worth_it and not there.thread.is_alive() and reach(edit tip, here, heading, cells)
 }
 
 // Plans to grow, which the cell that's grown into has yet to allow.

@@ -40,7 +40,7 @@ test "a tip that's full goes to sell, and one that has sold out goes to look for
   expect outcomes(full, signposted()).all(tip => tip.errand == :sell)
 
   sold_out = outcomes(Tip { at: middle, errand: :sell, purse: Purse { sugar: 40 } }, signposted())
-  expect 10 < sold_out.count(tip => tip.errand == :scout) < 40
+  expect 20 < sold_out.count(tip => tip.errand == :scout) < 46
   expect sold_out.all(tip => tip.errand is :scout | :fetch)
 }
 
@@ -48,6 +48,16 @@ test "a scout at a loose end reaches onward, if it has the sugar" {
   scout = Tip { at: middle + 5, errand: :scout, purse: Purse { sugar: 20 } }
   expect outcomes(scout, signposted()).count(tip => tip.target() == middle + 6) > 60
   expect outcomes(Tip { ..scout, purse: Purse {} }, signposted()).all(tip => tip.reaching is none)
+}
+
+test "a long queue for a deal breaks up, and a short one waits" {
+  var cells = signposted()
+  seller = Tip { at: middle, errand: :sell, purse: Purse { phosphorus: 4 } }
+  (cells[Int(middle)].demand.from, cells[Int(middle)].crowd) = (none, 3)
+  expect outcomes(seller, cells).count(tip => tip.roaming == 0 and tip.at == middle) > 95
+
+  cells[Int(middle)].crowd = 60
+  expect outcomes(seller, cells).count(tip => tip.roaming > 0) > 80
 }
 
 test "a stranded tip becomes a spore, which stays put until it has spilled its load" {

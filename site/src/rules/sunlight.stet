@@ -6,7 +6,7 @@ import ./dice { Dice }
 pub type Light = [u8; tree_count]
 pub const full_sun: Light = [255; tree_count]
 
-pub const most_per_tick = 2
+pub const most_per_tick = 10
 
 pub fn light_on(here: Cell, light: Light) -> u8 {
   if here.tree is some(tree) { light[Int(tree)] } else { 0 }
@@ -25,9 +25,9 @@ pub fn shine(edit here: Cell, light: Light, edit dice: Dice) {
 
   if not here.is_root() { return }
   brightness = u32(light_on(here, light))
-  if here.purse.sugar < brightness * 3 / 2 {
+  if here.purse.sugar < brightness * 5 {
     here.purse.sugar += u16((brightness * most_per_tick + dice.below(256)) / 256)
   } else {
-    here.purse.sugar -= min(here.purse.sugar, 2)
+    here.purse.sugar -= min(here.purse.sugar, 8)
   }
 }

@@ -2,6 +2,7 @@
 import ./lattice { Heading, Spot, Way }
 
 pub const vigor_per_grain = 256
+const hair = 1000
 const most_vigor = 4_000_000
 
 // A thread is alive while it has vigor, and the more it has, the thicker it is. `stem` leads to the
@@ -35,10 +36,11 @@ pub fn Thread.feed(edit self, edit sugar: u16, grains: u16) {
   @vigor += u32(grains) * vigor_per_grain
 }
 
-// One tick of wear. A loose end goes faster, so a neglected branch dies back from its twigs.
+// One tick of wear. A cord wastes down to a hair, which lasts a little longer. A loose end goes
+// faster, so a neglected branch dies back from its twigs.
 pub fn Thread.wither(edit self) {
   claim if old @is_alive() { @vigor < old @vigor } else { not @is_alive() }
 
-  wear = if @is_loose_end { 8 + @vigor / 16 } else { 1 + @vigor / 256 }
+  wear = if @is_loose_end { 8 + @vigor / 16 } else { 2 + (max(@vigor, hair) - hair) / 256 }
   @vigor -= min(wear, @vigor)
 }

@@ -3,28 +3,34 @@ import ./cell { Cell }
 import ./dice { Dice }
 import ./lattice { Heading, Stride, Way }
 import ./thread { Thread, vigor_per_grain }
-import ./trade { Purse }
+import ./trade { Purse, welfare }
 
 pub const full_load = 4
 pub const growth_cost = 3
 
 // A root with this much unsold sugar leaks enough of it to wake a spore.
-pub const brimming = 300
-const first_meal = 24
+pub const brimming = 1000
+const first_meal = 40
+
+// A tip keeps this much sugar for growing, and spends it on an old thread only if that's starving.
+const savings = 12
+const starving = 500
 
 // A tip sells to a root whose price sounds nearly as good as the best that it has heard of.
-const tolerance = 1500
+const tolerance = 9000
 
 // A scout opens new ground, a fetcher goes for phosphorus, and a seller takes it to market. A tip
-// whose thread has died becomes a spore.
+// that gives up, or whose thread has died, becomes a spore.
 pub type Errand = scout | fetch | sell | spore
 
 // `came` is the way that it went in the last tick, and `reaching` is growth that it's about to try.
+// It ignores the news for another `roaming` ticks.
 pub data Tip {
   at: u32,
   purse: Purse = Purse {},
   errand: Errand = :spore,
   heading: Heading = 0,
+  roaming: u8 = 0,
   came: Way? = none,
   reaching: Stride? = none,
 }
@@ -48,10 +54,11 @@ pub fn meet(edit tip: Tip, edit here: Cell, crowd: u32, edit dice: Dice) -> igno
   claim tip_energy(tip) + cell_energy(here) == tip_energy(old tip) + cell_energy(old here)
   claim here.tree == old here.tree
 
-  // Between a root and a tip that's awake, phosphorus changes hands only by a trade.
-  claim if here.is_root() and old tip.errand != :spore and here.purse != old here.purse {
-    is_sale(old tip.purse, old here.purse, tip.purse, here.purse)
-      or is_sale(old here.purse, old tip.purse, here.purse, tip.purse)
+  // Neither a root nor a tip is ever the worse for their dealings with each other.
+  claim if here.is_root() and old tip.errand != :spore {
+    on_growth = (here.thread.vigor - old here.thread.vigor) / vigor_per_grain
+    welfare(here.purse) >= welfare(old here.purse)
+      and trade.worth(tip.purse.sugar + on_growth, tip.purse.phosphorus) >= welfare(old tip.purse)
   }
 
   tip.came = none
@@ -60,23 +67,14 @@ pub fn meet(edit tip: Tip, edit here: Cell, crowd: u32, edit dice: Dice) -> igno
   if not here.thread.is_alive() { return false }
 
   has_dealt = if here.is_root() { bargain(edit tip, edit here) } else { dig(edit tip, edit here) }
-  if not has_dealt { pay_toll(edit tip, edit here.thread, crowd, edit dice) }
+  pay_toll(edit tip, edit here.thread, crowd, edit dice)
   has_dealt
-}
-
-spec fn is_sale(seller: Purse, buyer: Purse, seller_after: Purse, buyer_after: Purse) -> Bool {
-  rate = Int(seller_after.sugar) - seller.sugar
-  seller.ask() <= rate <= buyer.bid()
-    and buyer_after.sugar == buyer.sugar - rate
-    and seller_after.phosphorus == seller.phosphorus - 1
-    and buyer_after.phosphorus == buyer.phosphorus + 1
 }
 
 // A spore first spills the phosphorus that it was carrying. After that, a root may wake it.
 fn stir(edit tip: Tip, edit here: Cell, edit dice: Dice) -> Bool {
   if tip.purse.phosphorus > 0 {
-    trade.hand_over(edit tip.purse, edit here.purse)
-    return true
+    return trade.hand_over(edit tip.purse, edit here.purse, tip.purse.phosphorus)
   }
 
   if not here.is_root() or here.purse.sugar < brimming or tip.purse.sugar > 0 { return false }
@@ -107,23 +105,24 @@ fn grow(edit tip: Tip, edit here: Cell, stride: Stride) -> Bool {
 }
 
 fn dig(edit tip: Tip, edit here: Cell) -> Bool {
-  if tip.purse.phosphorus >= full_load or here.purse.phosphorus == 0 { return false }
-  trade.hand_over(edit here.purse, edit tip.purse)
-  true
+  room = full_load - min(tip.purse.phosphorus, full_load)
+  trade.hand_over(edit here.purse, edit tip.purse, room)
 }
 
 fn bargain(edit tip: Tip, edit root: Cell) -> Bool {
   if tip.errand == :sell {
     is_generous = u32(root.posted_demand()) + tolerance >= root.demand.strength
-    return is_generous and trade.sell(edit tip.purse, edit root.purse)
+    return is_generous and trade.sell_up_to(full_load, edit tip.purse, edit root.purse)
   }
 
-  is_on_offer = root.posted_supply() > 0
-  is_on_offer and tip.purse.phosphorus < full_load and trade.sell(edit root.purse, edit tip.purse)
+  room = full_load - min(tip.purse.phosphorus, full_load)
+  root.posted_supply() > 0 and trade.sell_up_to(room, edit root.purse, edit tip.purse)
 }
 
 // Tips feed the threads that they use. Only one in a crowd is heard, so it pays for them all.
+// Scouts save their sugar for new ground.
 fn pay_toll(edit tip: Tip, edit thread: Thread, crowd: u32, edit dice: Dice) {
-  toll = (u32(tip.purse.sugar) * min(crowd, 128) + dice.below(256)) / 256
-  thread.feed(edit tip.purse.sugar, u16(toll))
+  spare = if tip.errand == :scout { 0 } else { tip.purse.sugar - min(tip.purse.sugar, savings) }
+  share = u16((u32(spare) * min(crowd, 128) + dice.below(256)) / 256)
+  thread.feed(edit tip.purse.sugar, if thread.vigor < starving { max(share, 1) } else { share })
 }

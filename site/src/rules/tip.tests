@@ -34,30 +34,38 @@ test "a tip that runs into a thread grafts onto it, unless it has a graft alread
   expect after_meeting(scout, Cell { thread: Thread { ..alive, graft: Way(1) } }).0.at == 5
 }
 
-test "a tip digs a grain at a time, until it's full" {
+test "a tip digs until it's full, or the soil is empty" {
   soil = Cell { purse: Purse { phosphorus: 9 }, thread: alive }
   fetcher = Tip { at: 5, errand: :fetch }
-  expect after_meeting(fetcher, soil).0.purse.phosphorus == 1
+  expect after_meeting(fetcher, soil).0.purse.phosphorus == 4
+  expect after_meeting(fetcher, Cell { ..soil, purse: Purse { phosphorus: 3 } }).0.purse.phosphorus
+    == 3
   expect after_meeting(Tip { ..fetcher, purse: Purse { phosphorus: 4 } }, soil).1 == soil
 }
 
 test "a seller trades with a root, unless it has heard of a much better one" {
   seller = Tip { at: 5, errand: :sell, purse: Purse { phosphorus: 4 } }
-  expect after_meeting(seller, root(100, 15)).0.purse == Purse { sugar: 3, phosphorus: 3 }
+  expect after_meeting(seller, root(130, 7)).0.purse == Purse { sugar: 3 + 3 + 3 + 3 }
 
-  outbid = Cell { ..root(100, 15), demand: News { strength: 50_000, from: Way(0) } }
+  outbid = Cell { ..root(130, 7), demand: News { strength: 50_000, from: Way(0) } }
   expect after_meeting(seller, outbid).0.purse == seller.purse
 }
 
 test "a fetcher buys from a root that's short of sugar" {
   fetcher = Tip { at: 5, errand: :fetch, purse: Purse { sugar: 50 } }
-  expect after_meeting(fetcher, root(0, 30)).0.purse == Purse { sugar: 45, phosphorus: 1 }
+  expect after_meeting(fetcher, root(0, 30)).0.purse == Purse { sugar: 43, phosphorus: 4 }
 }
 
 test "a crowd thickens a thread more than one tip does" {
-  fetcher = Tip { at: 5, errand: :fetch, purse: Purse { sugar: 64 } }
+  fetcher = Tip { at: 5, errand: :fetch, purse: Purse { sugar: savings + 64 } }
   expect after_meeting(fetcher, Cell { thread: alive }, crowd: 1).1.thread.vigor <= 1256
   expect after_meeting(fetcher, Cell { thread: alive }, crowd: 40).1.thread.vigor == 3560
+}
+
+test "a scout feeds an old thread only if it's starving" {
+  scout = Tip { at: 5, errand: :scout, purse: Purse { sugar: 200 } }
+  expect after_meeting(scout, Cell { thread: alive }, crowd: 40).0.purse.sugar == 200
+  expect after_meeting(scout, Cell { thread: Thread { vigor: 9 } }).0.purse.sugar == 199
 }
 
 test "only a root that's brimming with sugar wakes a spore" {
@@ -67,5 +75,5 @@ test "only a root that's brimming with sugar wakes a spore" {
 
 test "a spore spills its phosphorus" {
   (tip, here) = after_meeting(Tip { at: 5, purse: Purse { phosphorus: 2 } }, Cell {})
-  expect (tip.purse.phosphorus, here.purse.phosphorus) == (1, 1)
+  expect (tip.purse.phosphorus, here.purse.phosphorus) == (0, 2)
 }

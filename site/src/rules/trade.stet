@@ -8,10 +8,11 @@ pub data Purse { sugar: u16 = 0, phosphorus: u16 = 0 }
 
 // Everyone lives as if it had this much more phosphorus than it holds, so even a last grain has a
 // price.
-const reserve = 4
+const reserve = 12
 
 // How well off a partner is. It needs both goods, so the scarcer one is worth more to it.
-pub spec fn welfare(purse: Purse) -> Int { Int(purse.sugar) * (Int(purse.phosphorus) + reserve) }
+pub spec fn welfare(purse: Purse) -> Int { worth(purse.sugar, purse.phosphorus) }
+pub spec fn worth(sugar: Int, phosphorus: Int) -> Int { sugar * (phosphorus + reserve) }
 
 // The most sugar that it would give for one more grain of phosphorus.
 pub fn Purse.bid(self) -> u32 { u32(@sugar) / (u32(@phosphorus) + reserve + 1) }
@@ -53,9 +54,25 @@ pub fn sell(edit seller: Purse, edit buyer: Purse) -> ignorable Bool {
   true
 }
 
-// Moves a grain of phosphorus that isn't being sold, as when a tip digs it out of the soil.
-pub fn hand_over(edit from: Purse, edit to: Purse) {
-  if from.phosphorus == 0 or to.phosphorus == most_grains { return }
-  from.phosphorus -= 1
-  to.phosphorus += 1
+// Sells a grain at a time, so the rate moves as each side's scarcity does. Returns false if there's
+// no deal at all.
+pub fn sell_up_to(grains: u16, edit seller: Purse, edit buyer: Purse) -> Bool {
+  claim seller.phosphorus + buyer.phosphorus == old (seller.phosphorus + buyer.phosphorus)
+  claim seller.sugar + buyer.sugar == old (seller.sugar + buyer.sugar)
+  claim welfare(seller) >= welfare(old seller) and welfare(buyer) >= welfare(old buyer)
+
+  for sold in 0..grains {
+    if not sell(edit seller, edit buyer) { return sold > 0 }
+  }
+
+  grains > 0
+}
+
+// Moves phosphorus that isn't being sold, as when a tip digs it out of the soil. Returns false if
+// none moved.
+pub fn hand_over(edit from: Purse, edit to: Purse, most: u16) -> Bool {
+  grains = min(min(most, from.phosphorus), most_grains - to.phosphorus)
+  from.phosphorus -= grains
+  to.phosphorus += grains
+  grains > 0
 }
