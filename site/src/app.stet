@@ -2,13 +2,16 @@
 import browser
 import gpu
 import graphics
-import shading { Camera2d, vec2 }
+import extra/gestures
 import ./look/lens { Lens }
 import ./look/picture { Picture }
+import ./viewport { Viewport }
 import ./world { World, ticks_per_second }
 
 var screen: HTMLCanvasElement? = none
 var has_gpu: Bool? = none
+var viewport = Viewport()
+var pointers = gestures.Pointers.new()
 
 // A browser may take its GPU away, as after a long sleep, and then have none for a while.
 task find_gpu {
@@ -41,10 +44,11 @@ task play {
     }
 
     graphics.resize_to_display(canvas)
-    size = vec2(1024, 1024 * F32(canvas.height) / F32(max(canvas.width, 1)))
+    @viewport.resize(F64(canvas.client_width), F64(canvas.client_height))
+    camera = @viewport.camera()
     lens = Lens {
-      camera: Camera2d { top_left: vec2(0, -190), size },
-      pixel: size.x / F32(max(canvas.width, 1)),
+      camera,
+      pixel: camera.size.x / F32(max(canvas.width, 1)),
       time: F32(now / 1000.0),
       progress: F32(ticks_due),
     }
@@ -59,6 +63,11 @@ view Page() {
       role="img"
       aria-label="Four almond trees, and a network of fungal threads in the soil beneath them."
       on.mount={@screen = element}
+      on.pointerdown={@pointers.press(event)}
+      on.pointermove={if @pointers.move(event) is some(motion) { @viewport.follow(motion) }}
+      on.pointerup={@pointers.lift(event)}
+      on.pointercancel={@pointers.cancel(event)}
+      on.wheel.prevent={@viewport.follow(gestures.wheel(event, always_zooms: true))}
     ></canvas>
     if @has_gpu == false { <p>"This page needs WebGPU."</p> }
   </main>

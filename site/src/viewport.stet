@@ -1,0 +1,58 @@
+// Which part of the world the window shows. Window positions are in CSS pixels.
+import shading { Camera2d, Vec2, vec2 }
+import extra/gestures { Motion, Placement }
+import ./rules/lattice
+
+// The view never strays above the first of these heights or below the second, unless the window is
+// taller than both together.
+const sky_top = -190.0
+const bedrock = 430.0
+
+const closest_scale = 24.0
+
+pub type Viewport { width: F64 = 0.0, height: F64 = 0.0, placement: Placement = Placement {} }
+
+pub fn Viewport.new() -> Viewport { Viewport {} }
+
+// A window that changes size starts over, with the world filling it.
+pub fn Viewport.resize(edit self, window_width: F64, window_height: F64) {
+  if window_width == @width and window_height == @height { return }
+  (@width, @height) = (window_width, window_height)
+  @reset()
+}
+
+pub fn Viewport.reset(edit self) {
+  scale = max(@widest_scale(), @height / 760.0)
+
+  // A narrow window starts at the second tree, and not at the gap that's in the middle.
+  @placement = Placement { x: @width / 2.0 - 387.0 * scale, y: -sky_top * scale, scale }
+  @keep_in_bounds()
+}
+
+fn Viewport.widest_scale(self) -> F64 { max(@width, 1.0) / lattice.width }
+
+pub fn Viewport.follow(edit self, motion: Motion) {
+  @placement.follow(motion, min_scale: @widest_scale(), max_scale: closest_scale)
+  @keep_in_bounds()
+}
+
+fn Viewport.keep_in_bounds(edit self) {
+  scale = @placement.scale
+  @placement.x = min(max(@placement.x, @width - lattice.width * scale), 0.0)
+  (highest, lowest) = (@height - bedrock * scale, -sky_top * scale)
+  @placement.y = if highest > lowest {
+    (highest + lowest) / 2.0
+  } else {
+    @placement.y.clamp(highest, lowest)
+  }
+}
+
+pub fn Viewport.point_under(self, x: F64, y: F64) -> Vec2 {
+  (across, down) = @placement.point_under(x, y)
+  vec2(F32(across), F32(down))
+}
+
+pub fn Viewport.camera(self) -> Camera2d {
+  top_left = @point_under(0.0, 0.0)
+  Camera2d { top_left, size: @point_under(@width, @height) - top_left }
+}
