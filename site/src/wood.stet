@@ -15,14 +15,35 @@ pub data Limb { from: Vec2, to: Vec2, from_radius: F32, to_radius: F32, along: F
 data Shoot { at: Vec2, angle: F32, radius: F32, left: F32, along: F32 = 0 }
 
 // How a shoot grows: the direction that it leans in, and how much it leans, wanders and forks.
-data Habit { toward: F32, lean: F32, wander: F32, forking: F64, spread: F32 }
+// `vigor` is the most that a fork has left to grow, as a share of what its parent has, and
+// nothing forks within `bare` of the ground.
+data Habit { toward: F32, lean: F32, wander: F32, forking: F64, spread: F32, vigor: F32, bare: F32 }
 
-const root_habit = Habit { toward: down, lean: 0.012, wander: 0.27, forking: 0.29, spread: 0.85 }
-const crown_habit = Habit { toward: up, lean: 0.02, wander: 0.2, forking: 0.36, spread: 0.7 }
+const root_habit = Habit {
+  toward: down,
+  lean: 0.012,
+  wander: 0.27,
+  forking: 0.29,
+  spread: 0.85,
+  vigor: 0.62,
+  bare: 9,
+}
+
+const crown_habit = Habit {
+  toward: up,
+  lean: 0.012,
+  wander: 0.2,
+  forking: 0.2,
+  spread: 0.62,
+  vigor: 0.95,
+  bare: 47,
+}
+
 const limb_length: F32 = 4
 const twig_radius: F32 = 0.22
 
 pub fn foot_of(tree: TreeId) -> Vec2 { vec2(137 + F32(tree) * 250, 0) }
+pub fn nearest_tree(x: F32) -> TreeId { u8(((x - 12) / 250).to_int_clamped(0, 3)) }
 
 pub fn roots(tree: TreeId, edit rng: Rng) -> List<Limb> {
   var shoots = List<Shoot>()
@@ -39,11 +60,11 @@ pub fn roots(tree: TreeId, edit rng: Rng) -> List<Limb> {
 // An almond tree is pruned to a vase: a short trunk, and a few boughs that fan out from it.
 pub fn crown(tree: TreeId, edit rng: Rng) -> List<Limb> {
   foot = foot_of(tree)
-  fork = foot + vec2(between(edit rng, -4, 4), between(edit rng, -36, -29))
+  fork = foot + vec2(between(edit rng, -4, 4), between(edit rng, -38, -32))
   var shoots = List<Shoot>()
   for k in 0..5 {
-    angle = up + (F32(k) - 2) * 0.53 + between(edit rng, -0.1, 0.1)
-    shoots.push(Shoot { at: fork, angle, radius: 3.2, left: between(edit rng, 88, 104), along: 32 })
+    angle = up + (F32(k) - 2) * 0.5 + between(edit rng, -0.1, 0.1)
+    shoots.push(Shoot { at: fork, angle, radius: 3.2, left: between(edit rng, 96, 106), along: 32 })
   }
 
   trunk = Limb { from: foot, to: fork, from_radius: 6.5, to_radius: 4.6, along: 0, tree }
@@ -65,7 +86,9 @@ fn grow(take shoots: List<Shoot>, habit: Habit, tree: TreeId, edit rng: Rng) -> 
     })
 
     shoots.push(next)
-    if shoot.along > 10 and rng.chance(habit.forking) { shoots.push(next.fork(habit, edit rng)) }
+    if shoot.at.y.abs() > habit.bare and rng.chance(habit.forking) {
+      shoots.push(next.fork(habit, edit rng))
+    }
   }
 
   limbs
@@ -92,7 +115,7 @@ fn Shoot.fork(self, habit: Habit, edit rng: Rng) -> Shoot {
     ..self,
     angle: if rng.chance(0.5) { @angle + turn } else { @angle - turn },
     radius: mix(@radius, twig_radius, 0.45),
-    left: @left * between(edit rng, 0.3, 0.62),
+    left: @left * between(edit rng, 0.5, 1) * habit.vigor,
   }
 }
 

@@ -1,13 +1,55 @@
-// The soil, and the phosphorus that lies in it.
-import shading { Rgb, Vec2, rgb, saturate }
+// The soil in its layers, and the phosphorus that lies in it.
+import shading { Rgb, Vec2, floor, fract, mix, noise, random, rgb, saturate, sin, smoothstep, vec2 }
 import ../planting
 import ../rules/cell { Cell }
-import ./lens { violet }
+import ./lens { Lens, violet }
 
-pub inline fn color_at(at: Vec2, cells: [Cell]) -> Rgb {
-  earth = rgb(0.012, 0.008, 0.007)
-  place = planting.cell_under(at) else return earth
+// The height of the ground, which is a little above the first row of cells.
+pub fn surface(x: F32) -> F32 { -1 - noise(vec2(x / 40, 0.5)) * 2.5 }
+
+pub inline fn color_at(at: Vec2, cells: [Cell], lens: Lens) -> Rgb {
+  ground = earth(at, lens)
+  ground.mix(ground * 1.7 + 0.002, stone(at, 17, lens) + stone(at + 77, 6.1, lens) * 0.5)
+    + ore(at, cells, lens)
+}
+
+// It's dark, so that the threads show, and it cools from humus to clay to bedrock.
+fn earth(at: Vec2, lens: Lens) -> Rgb {
+  depth = at.y + (noise(at * vec2(0.007, 0.012)) - 0.5) * min(at.y, 60)
+  layers = rgb(0.045, 0.022, 0.011)
+    .mix(rgb(0.016, 0.009, 0.007), smoothstep(0, 36, depth))
+    .mix(rgb(0.007, 0.0055, 0.008), smoothstep(60, 220, depth))
+    .mix(rgb(0.003, 0.004, 0.008), smoothstep(240, 420, depth))
+  seams = noise(vec2(at.x / 130, depth / 7))
+  grit =
+    (noise(at * 0.6) - 0.5) * 0.5 + (noise(at * 3.1) - 0.5) * smoothstep(0.5, 0.1, lens.pixel) * 0.5
+  layers * (0.72 + seams * 0.5 + grit)
+}
+
+// Some squares of a grid have a stone in them, lit from above. There are more the deeper it gets.
+fn stone(at: Vec2, spacing: F32, lens: Lens) -> F32 {
+  square = (at / spacing).map(floor)
+  seed = square.x.to_int_clamped(0, 999) * 4 + square.y.to_int_clamped(0, 999) * 4000
+  if random(seed) > 0.1 + at.y / 1500 { return 0 }
+  center = (square + 0.35 + vec2(random(seed + 1), random(seed + 2)) * 0.3) * spacing
+  radius = spacing * (0.1 + random(seed + 3) * 0.2)
+  offset = (at - center) * vec2(1, 1.45)
+  outside = offset.length() - radius * (0.75 + noise(at * 3 / spacing) * 0.4)
+  lens.coverage(outside) * saturate(0.45 - offset.y / radius * 0.5)
+}
+
+// Phosphorus is a violet stain, with crystals that glint in it.
+inline fn ore(at: Vec2, cells: [Cell], lens: Lens) -> Rgb {
+  corner = at - 0.5
+  top = mix(richness(corner, cells), richness(corner + vec2(1, 0), cells), fract(corner.x))
+  bottom = mix(richness(corner + vec2(0, 1), cells), richness(corner + 1, cells), fract(corner.x))
+  amount = mix(top, bottom, fract(corner.y))
+  crystal = noise(at * 1.1).powi(3) * (1 + sin(lens.time * 1.7 + noise(at * 0.4) * 25) * 0.6)
+  violet * (amount * (0.1 + amount * 0.12 + crystal * 0.9))
+}
+
+inline fn richness(at: Vec2, cells: [Cell]) -> F32 {
+  place = planting.cell_under(at) else return 0
   here = cell.at(cells, place)
-  if here.is_root() { return earth }
-  earth + violet * (saturate(F32(here.purse.phosphorus) / 700).sqrt() * 0.4)
+  if here.is_root() { 0 } else { min(F32(here.purse.phosphorus) / 450, 2.5).sqrt() }
 }
