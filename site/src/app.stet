@@ -36,7 +36,8 @@ task play {
     now = await Window.next_frame()
 
     // A hidden tab gets no frames, so the gap is limited.
-    ticks_due += min(now - last_frame, 100.0) / 1000.0 * ticks_per_second
+    ticks = min(now - last_frame, 100.0) / 1000.0 * ticks_per_second
+    ticks_due += ticks
     last_frame = now
     while ticks_due >= 1.0 {
       world.step()
@@ -50,10 +51,9 @@ task play {
       camera,
       pixel: camera.size.x / F32(max(canvas.width, 1)),
       time: F32(now / 1000.0),
-      progress: F32(ticks_due),
     }
 
-    picture.draw(canvas, world, lens)
+    picture.draw(canvas, world, lens, F32(ticks))
   }
 }
 

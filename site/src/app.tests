@@ -1,4 +1,9 @@
+import shading { Vec2 }
 import test_tabs { BrowserTab, TestColor, css, open_blank_tab, open_tab, wait }
+import ./look/almonds
+import ./look/lens { knot }
+import ./rules/cell { Cell }
+import ./rules/almond
 import ./rules/lattice
 
 with test_tabs
@@ -54,7 +59,7 @@ fn deep_pocket(world: World) -> (F64, F64) {
   (F64(place % lattice.width), F64(place / lattice.width))
 }
 
-test "the first screen has sky, blossom, grass, roots and phosphorus, each in its place" {
+test "the first screen has sky, blossom, almonds, grass, roots and phosphorus, each in its place" {
   set_time_limit(4m)
   tab = open_orchard()
   sky = color_at(tab, 262, -180)
@@ -69,8 +74,56 @@ test "the first screen has sky, blossom, grass, roots and phosphorus, each in it
   expect count_along(tab, 240, 280, -4, is_green) > 10
   expect brightness(color_at(tab, 500, 390)) < 110
 
-  (x, y) = deep_pocket(World.new(1))
+  world = World.new(1)
+  (x, y) = deep_pocket(world)
   expect is_violet(color_at(tab, x, y))
+
+  // The ripest almonds are violet, unless a greener one hangs in front.
+  ripest = almonds.stalks(world.limbs).filter(stalk => {
+    world.market.almonds.items()[Int(stalk.number)].lump.phosphorus > almond.ripe * 3 / 4
+  })
+
+  expect ripest.count(stalk => is_violet(color_at(tab, F64(stalk.at.x), F64(stalk.at.y))))
+    > ripest.size * 3 / 4
+}
+
+fn is_gold(color: TestColor) -> Bool { color.r > 150 and color.r > color.g > Int(color.b) + 40 }
+
+fn let_grow(tab: BrowserTab, time: Duration) {
+  tab.set_gpu_drawing(false)
+  wait(time)
+  tab.set_gpu_drawing(true)
+  wait(200ms)
+}
+
+fn color_of(tab: BrowserTab, at: Vec2) -> TestColor { color_at(tab, F64(at.x), F64(at.y)) }
+
+// About forty of the cells that pass a test, from all over the soil.
+fn some_cells(world: World, is_wanted: fn(Cell) -> Bool) -> List<Vec2> {
+  var found = List<Vec2>()
+  for place, here in world.market.cells.items() {
+    if is_wanted(here) { found.push(knot(world.market.cells.items(), u32(place))) }
+  }
+
+  List.filled_by(40, k => found[k * found.size / 40])
+}
+
+test "threads spread from the gold nodules on the roots" {
+  set_time_limit(5m)
+  tab = open_orchard()
+  var twin = World.new(1)
+  expect some_cells(twin, here => here.is_root()).count(at => is_gold(color_of(tab, at))) > 30
+
+  // The CPU works out the same world as the GPU does, so it knows where the threads will be.
+  for _ in 0..45 { twin.step() }
+  ends = some_cells(
+    twin,
+    here => here.thread.is_loose_end and here.thread.vigor > 700 and not here.is_root(),
+  )
+  before = ends.map(at => brightness(color_of(tab, at)))
+  let_grow(tab, 1500ms)
+  expect List.filled_by(40, k => k).count(k => brightness(color_of(tab, ends[k])) > before[k] + 30)
+    > 30
 }
 
 test "a browser with no GPU is told why there's nothing to see" {

@@ -12,7 +12,7 @@ const down: F32 = tau / 4
 pub data Limb { from: Vec2, to: Vec2, from_radius: F32, to_radius: F32, along: F32, tree: TreeId }
 
 // The growing end of a branch or a root, which has `left` cells still to go.
-data Shoot { at: Vec2, angle: F32, radius: F32, left: F32, along: F32 = 0 }
+data Shoot { at: Vec2, angle: F32, radius: F32, left: F32, along: F32 = 0, since_fork: F64 = 0 }
 
 // How a shoot grows: the direction that it leans in, and how much it leans, wanders and forks.
 // `vigor` is the most that a fork has left to grow, as a share of what its parent has, and
@@ -23,7 +23,7 @@ const root_habit = Habit {
   toward: down,
   lean: 0.012,
   wander: 0.27,
-  forking: 0.29,
+  forking: 0.14,
   spread: 0.85,
   vigor: 0.62,
   bare: 9,
@@ -31,9 +31,9 @@ const root_habit = Habit {
 
 const crown_habit = Habit {
   toward: up,
-  lean: 0.012,
-  wander: 0.2,
-  forking: 0.2,
+  lean: 0.008,
+  wander: 0.16,
+  forking: 0.13,
   spread: 0.62,
   vigor: 0.95,
   bare: 47,
@@ -63,7 +63,7 @@ pub fn crown(tree: TreeId, edit rng: Rng) -> List<Limb> {
   fork = foot + vec2(between(edit rng, -4, 4), between(edit rng, -38, -32))
   var shoots = List<Shoot>()
   for k in 0..5 {
-    angle = up + (F32(k) - 2) * 0.5 + between(edit rng, -0.1, 0.1)
+    angle = up + (F32(k) - 2) * 0.47 + between(edit rng, -0.1, 0.1)
     shoots.push(Shoot { at: fork, angle, radius: 3.2, left: between(edit rng, 96, 106), along: 32 })
   }
 
@@ -75,7 +75,7 @@ fn grow(take shoots: List<Shoot>, habit: Habit, tree: TreeId, edit rng: Rng) -> 
   var limbs = List<Limb>()
   while shoots.pop() is some(shoot) {
     if shoot.left < limb_length { continue }
-    next = shoot.extended(habit, edit rng)
+    var next = shoot.extended(habit, edit rng)
     limbs.push(Limb {
       from: shoot.at,
       to: next.at,
@@ -85,10 +85,13 @@ fn grow(take shoots: List<Shoot>, habit: Habit, tree: TreeId, edit rng: Rng) -> 
       tree,
     })
 
-    shoots.push(next)
-    if shoot.at.y.abs() > habit.bare and rng.chance(habit.forking) {
+    // A fork gets likelier with each limb, which spaces them more evenly than chance would.
+    if shoot.at.y.abs() > habit.bare and rng.chance(min(habit.forking * next.since_fork, 1)) {
+      next.since_fork = 0
       shoots.push(next.fork(habit, edit rng))
     }
+
+    shoots.push(next)
   }
 
   limbs
@@ -106,6 +109,7 @@ fn Shoot.extended(self, habit: Habit, edit rng: Rng) -> Shoot {
     radius: mix(@radius, twig_radius, min(1.7 * limb_length / @left, 1)),
     left: @left - limb_length,
     along: @along + limb_length,
+    since_fork: @since_fork + 1,
   }
 }
 

@@ -15,11 +15,11 @@ pub type Kind = blossom | leaf | grass
 // `whim` is a random number from 0 to 1.
 pub data Sprig { kind: Kind, at: Vec2, angle: F32, size: F32, whim: F32, tree: TreeId }
 
-pub fn sprigs(limbs: [Limb], edit rng: Rng) -> List<Sprig> {
-  var all = List<Sprig>()
+pub fn sprigs(limbs: [Limb]) -> List<Sprig> {
+  var all = List<Sprig>(), rng = random.new(0)
   for limb in limbs {
-    if limb.to.y > -50 or limb.from_radius > 1.1 { continue }
-    for _ in 0..5 { all.push(on_twig(limb, edit rng)) }
+    if limb.to.y > -46 or limb.from_radius > 1.1 { continue }
+    for _ in 0..4 { all.push(on_twig(limb, edit rng)) }
   }
 
   rng.shuffle(edit all)
@@ -32,7 +32,7 @@ fn on_twig(limb: Limb, edit rng: Rng) -> Sprig {
   kind = if rng.chance(0.2) { Kind.leaf } else { :blossom }
   Sprig {
     kind,
-    at: limb.to + direction(angle) * between(edit rng, 0.5, 7.5),
+    at: limb.to + direction(angle) * between(edit rng, 0.5, 8.5),
     angle,
     size: between(edit rng, 1.3, 2.1) * (if kind == :leaf { 1.6 } else { 1 }),
     whim: between(edit rng, 0, 1),

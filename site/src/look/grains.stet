@@ -1,9 +1,8 @@
 // The tips, each drawn as a grain of what it carries: gold for sugar, and violet for phosphorus.
 import gpu
 import graphics { RenderPass }
-import shading { Quad, Rgb, Vec2, direction, random, rgb, smoothstep }
+import shading { Quad, Rgb, Vec2, direction, exp, random, rgb, saturate }
 import ../rules/cell { Cell }
-import ../rules/lattice
 import ../rules/tip { Tip }
 import ./lens { Lens, gold, knot, violet }
 import ./threads
@@ -14,45 +13,59 @@ pub fn new_grains(tip_count: Size) -> gpu.Buffer<Grain> {
   gpu.Buffer.filled(tip_count, Grain { at: Vec2.zero(), radius: 0, color: shading.black })
 }
 
-pub fn place(
+// A tip hops from cell to cell, and its grain glides after it. `ticks` have passed since the last
+// frame.
+pub fn follow(
   edit grains: gpu.Buffer<Grain>,
   tips: gpu.Buffer<Tip>,
   cells: gpu.Buffer<Cell>,
-  lens: Lens,
+  ticks: F32,
 ) {
+  easing = 1 - exp(-ticks * 0.6)
   grains.each((k, edit grain) => {
-    if tips.items().get(k) is some(tip) { grain = grain_of(tip, k, cells.items(), lens) }
+    tip = tips.items().get(k) else return
+    goal = grain_of(tip, k, cells.items())
+    share = if grain.radius == 0 { 1 } else { easing }
+    grain = Grain {
+      ..goal,
+      at: grain.at.mix(goal.at, share),
+      color: grain.color.mix(goal.color, share),
+    }
   })
 }
 
-inline fn grain_of(tip: Tip, k: Size, cells: [Cell], lens: Lens) -> Grain {
-  last = if tip.came is some(way) {
-    lattice.neighbor(tip.at, lattice.opposite(way))
-  } else {
-    tip.at
-  }
-
-  on_thread = knot(cells, last).mix(knot(cells, tip.at), lens.progress)
-  lane = direction(random(k) * 99) * (0.25 + threads.radius_of(cell.at(cells, tip.at).thread.vigor))
-  prominence = random(k +% 500_000).powi(24)
-  radius = if tip.errand == :spore { 0 } else { 0.2 + prominence * 0.35 }
-  color = if tip.purse.phosphorus > 0 { violet * 1.6 } else { gold }
+// Most grains are dust, and a few are large enough for the eye to follow.
+inline fn grain_of(tip: Tip, k: Size, cells: [Cell]) -> Grain {
+  prominence = random(k).powi(40)
+  half_width = 0.2 + threads.radius_of(cell.at(cells, tip.at).thread.vigor) * 1.5
   Grain {
-    at: on_thread + lane * random(k +% 200_000),
-    radius,
-    color: color * (0.25 + prominence * 1.5),
+    at: knot(cells, tip.at) + lane(tip, k) * half_width,
+    radius: if tip.errand == :spore { 0 } else { 0.13 + prominence * 0.42 },
+    color: cargo_color(tip) * (1 + prominence * 1.8),
   }
 }
 
+// Traffic keeps to the right, so that a cord's two streams can be told apart.
+fn lane(tip: Tip, k: Size) -> Vec2 {
+  jostle = direction(random(k +% 200_000) * 99) * random(k +% 400_000)
+  way = tip.came else return jostle
+  forward = direction(F32(way) * 0.7854)
+  forward.perpendicular() * 0.7 + jostle * 0.7 + forward * (random(k +% 600_000) - 0.5)
+}
+
+fn cargo_color(tip: Tip) -> Rgb {
+  if tip.purse.phosphorus > 0 { return violet * 1.6 }
+  rgb(0.3, 0.3, 0.25).mix(gold * 1.45, saturate(F32(tip.purse.sugar) / 16))
+}
+
+// Grains cover each other. If their light were added, every busy cord would be white.
 pub fn draw(edit pass: RenderPass, grains: gpu.Buffer<Grain>, lens: Lens) {
   pass.draw_quads(
     grains,
-    :add,
+    :alpha,
     grain => Quad.square(grain.at, if grain.radius > 0 { grain.radius + lens.pixel } else { 0 }),
-    (pixel, grain) => {
-      radius = max(grain.radius, lens.pixel * 0.7)
-      distance = (pixel.position_2d() - grain.at).length()
-      grain.color.with_alpha(lens.coverage(distance - radius) * (grain.radius / radius).powi(2))
-    },
+    (pixel, grain) => grain.color.with_alpha(
+      lens.dot(pixel.position_2d() - grain.at, grain.radius)
+    ),
   )
 }

@@ -3,11 +3,11 @@ import shading { Camera2d, Rgb, Vec2, rgb, saturate, vec2 }
 import ../rules/cell { Cell }
 import ../rules/lattice
 
-pub const gold = rgb(1, 0.56, 0.07)
-pub const violet = rgb(0.42, 0.13, 1)
+pub const gold = rgb(1, 0.47, 0.035)
+pub const violet = rgb(0.3, 0.075, 1)
 
-// `pixel` is the width of one pixel, in cells. `progress` runs from 0 to 1 between two ticks.
-pub data Lens { camera: Camera2d, pixel: F32, time: F32, progress: F32 }
+// `pixel` is the width of one pixel, in cells.
+pub data Lens { camera: Camera2d, pixel: F32, time: F32 }
 
 pub fn Lens.shows(self, at: Vec2, margin: F32) -> Bool {
   from_middle = (at - @camera.top_left - @camera.size / 2).abs()
@@ -17,11 +17,20 @@ pub fn Lens.shows(self, at: Vec2, margin: F32) -> Bool {
 // How much of a pixel a shape covers, when the pixel's middle is this far outside it.
 pub fn Lens.coverage(self, outside: F32) -> F32 { saturate(0.5 - outside / @pixel) }
 
+// The same for a disc. One that's smaller than a pixel is drawn a pixel wide, and fainter.
+pub fn Lens.dot(self, offset: Vec2, radius: F32) -> F32 {
+  drawn = max(radius, @pixel * 0.6)
+  @coverage(offset.length() - drawn) * (radius / drawn).powi(2)
+}
+
+pub fn center_of(place: u32) -> Vec2 {
+  vec2(F32(lattice.column_of(place)), F32(lattice.row_of(place))) + 0.5
+}
+
 // The point that a cell's thread passes through.
 pub inline fn knot(cells: [Cell], place: u32) -> Vec2 {
   spot = cell.at(cells, place).thread.spot
-  vec2(F32(lattice.column_of(place)), F32(lattice.row_of(place)))
-    + vec2(F32(spot.x), F32(spot.y)) / 256
+  center_of(place) + vec2(F32(spot.x), F32(spot.y)) / 256 - 0.5
 }
 
 // How far along a line its nearest point to `at` is, from 0 to 1.

@@ -2,40 +2,48 @@
 import browser
 import gpu
 import graphics { Frame }
-import random
 import shading { Rgb, Vec2, exp, transparent }
 import ../rules/cell { Cell }
 import ../world { World }
+import ./almonds { Stalk }
+import ./contacts
 import ./foliage { Sprig }
+import ./glow
 import ./grains { Grain }
 import ./lens { Lens }
 import ./limbs
 import ./sky
 import ./soil
 import ./threads { Strand }
+import ./worms { Ring }
 import ../wood { Limb }
 
 // What's kept on the GPU only to be drawn.
 pub type Picture {
   limbs: gpu.Buffer<Limb>,
   sprigs: gpu.Buffer<Sprig>,
+  stalks: gpu.Buffer<Stalk>,
+  rings: gpu.Buffer<Ring>,
   strands: gpu.Buffer<Strand>,
   grains: gpu.Buffer<Grain>,
 }
 
 pub fn Picture.new(world: World) -> Picture {
-  var rng = random.new(5)
+  stalks = almonds.stalks(world.limbs)
   Picture {
     limbs: gpu.Buffer.of(world.limbs),
-    sprigs: gpu.Buffer.of(foliage.sprigs(world.limbs, edit rng)),
+    sprigs: gpu.Buffer.of(foliage.sprigs(world.limbs)),
+    stalks: gpu.Buffer.of(stalks),
+    rings: gpu.Buffer.of(worms.rings(stalks)),
     strands: threads.new_strands(world.market.cells.size),
     grains: grains.new_grains(world.market.tips.size),
   }
 }
 
-pub fn Picture.draw(edit self, canvas: HTMLCanvasElement, world: World, lens: Lens) {
+// `ticks` have passed since the last frame.
+pub fn Picture.draw(edit self, canvas: HTMLCanvasElement, world: World, lens: Lens, ticks: F32) {
   strand_count = threads.gather(edit @strands, world.market.cells, lens)
-  grains.place(edit @grains, world.market.tips, world.market.cells, lens)
+  grains.follow(edit @grains, world.market.tips, world.market.cells, ticks)
 
   var frame = Frame.new(canvas)
   scene = frame.render_to_texture(frame.width, frame.height, transparent, (edit pass) => {
@@ -44,11 +52,18 @@ pub fn Picture.draw(edit self, canvas: HTMLCanvasElement, world: World, lens: Le
     limbs.draw(edit pass, @limbs, lens)
     foliage.draw(edit pass, @sprigs, lens)
     threads.draw(edit pass, @strands, strand_count, lens)
+    contacts.draw(edit pass, world.market.roots, world.market.cells, lens)
     grains.draw(edit pass, @grains, lens)
+    worms.draw(edit pass, @rings, world.market.almonds, lens)
+    almonds.draw(edit pass, @stalks, world.market.almonds, lens)
   })
 
+  halo = glow.of(edit frame, scene, lens)
   frame.render_to_screen(shading.black, (edit pass) => {
-    pass.fill(pixel => pixel.sample(scene, pixel.uv).rgb().map(light => 1 - exp(-light)))
+    pass.fill(pixel => {
+      light = pixel.sample(scene, pixel.uv).rgb() + pixel.sample(halo, pixel.uv).rgb() * 0.42
+      light.map(amount => 1 - exp(-amount))
+    })
   })
 }
 

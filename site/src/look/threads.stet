@@ -1,8 +1,8 @@
 // The living threads, from hairs to cords.
 import gpu
 import graphics { RenderPass }
-import shading { Quad, Rgb, Vec2, ln, rgb, saturate, smoothstep }
-import ../rules/cell { Cell }
+import shading { Quad, Rgb, Vec2, fract, ln, rgb, saturate, smoothstep }
+import ../rules/cell { Cell, News }
 import ../rules/lattice
 import ./lens { Lens, along, knot }
 
@@ -33,16 +33,25 @@ inline fn strand(cells: [Cell], number: u32, lens: Lens) -> Strand? {
   vigor = min(here.thread.vigor, cell.at(cells, other).thread.vigor)
   from = knot(cells, place)
   if vigor == 0 or not lens.shows(from, 4) { return none }
-  Strand { from, to: knot(cells, other), radius: radius_of(vigor), color: color_of(vigor) }
+  color = color_of(vigor, here.demand, lens.time)
+  Strand { from, to: knot(cells, other), radius: radius_of(vigor), color }
 }
 
-pub fn radius_of(vigor: u32) -> F32 { 0.1 + (F32(vigor) / 700_000).sqrt() }
+pub fn radius_of(vigor: u32) -> F32 { 0.1 + (F32(vigor) / 400_000).sqrt() }
 
-// A healthy thread is pale, and a starving one browns and fades.
-fn color_of(vigor: u32) -> Rgb {
-  health = smoothstep(0, 900, F32(vigor))
-  rgb(0.1, 0.04, 0.015).mix(rgb(0.34, 0.33, 0.3), health)
-    * (0.6 + saturate(ln(1 + F32(vigor) / 4000) / 6))
+// A starving thread browns and fades. A healthy one is pale blue, and ripples as news of prices
+// runs out along it from the roots.
+fn color_of(vigor: u32, demand: News, time: F32) -> Rgb {
+  thickness = saturate(ln(1 + F32(vigor) / 2500) / 5)
+  ripple = if demand.strength == 0 {
+    0
+  } else {
+    fract(F32(demand.strength) / -7000 - time * 0.3).powi(6)
+  }
+
+  healthy =
+    rgb(0.075, 0.15, 0.2).mix(rgb(0.3, 0.4, 0.46), thickness) + rgb(0.16, 0.34, 0.36) * ripple
+  rgb(0.09, 0.035, 0.015).mix(healthy, smoothstep(100, 800, F32(vigor)))
 }
 
 pub fn draw(edit pass: RenderPass, strands: gpu.Buffer<Strand>, count: gpu.Value<u32>, lens: Lens) {
@@ -57,7 +66,9 @@ pub fn draw(edit pass: RenderPass, strands: gpu.Buffer<Strand>, count: gpu.Value
 
       // A hair that's thinner than a pixel is drawn a pixel wide, and fainter.
       radius = max(strand.radius, lens.pixel / 2)
-      (strand.color * (lens.coverage(distance - radius) * strand.radius / radius)).opaque()
+      (
+        strand.color * (lens.coverage(distance - radius) * (strand.radius / radius).pow(0.7))
+      ).opaque()
     },
     only_first: copy count,
   )

@@ -74,11 +74,11 @@ fn news_for(errand: Errand, here: Cell) -> News {
 // Tips that all follow the same news would pile up in one cell. So those in a crush, or in a long
 // queue for the deal itself, go their own ways for a while.
 fn mind_the_crowd(edit tip: Tip, crowd: u8, news: News, edit dice: Dice) {
-  room: u32 = if news.from is none { 3 } else { 40 }
+  room: u32 = if news.from is none { 3 } else { 100 }
   if tip.roaming > 0 {
     tip.roaming -= 1
   } else if dice.below(u32(crowd) + 1) > room or dice.one_in(400) {
-    (tip.roaming, tip.heading) = (u8(dice.below(50)), u8.wrap(dice.roll()))
+    (tip.roaming, tip.heading) = (u8(dice.below(64)), u8.wrap(dice.roll()))
   }
 }
 
