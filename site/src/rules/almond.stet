@@ -1,6 +1,7 @@
 // What the trees want phosphorus for. An almond fills from its tree's roots and falls, and then a
 // worm drags it under, where it rots into a new pocket for the fungus to find.
-import ./cell { Cell, TreeId, buried, tree_count }
+import gpu
+import ./cell { Cell, TreeId, buried, only_phosphorus_differs, tree_count }
 import ./dice { Dice }
 import ./lattice
 import ./lump { Lump }
@@ -27,8 +28,25 @@ pub spec fn in_almonds(almonds: [Almond]) -> Int {
 // The almonds are kept in order of their trees.
 pub fn tree_of(number: Size) -> TreeId { u8(number / per_tree % tree_count) }
 
-// One tick for the whole crop. `roots` lists the cells that have a root in them.
-pub inline fn tend(
+// One tick for the whole crop. There are few almonds, so one of the GPU's threads sees to them all.
+// `roots` lists the cells that have a root in them.
+pub fn tend(edit almonds: [Almond], edit cells: [Cell], roots: [u32], light: Light, tick: u32) {
+  claim in_almonds(almonds) + buried(cells) == in_almonds(old almonds) + buried(old cells)
+  claim only_phosphorus_differs(cells, old cells)
+
+  (almond_count, cell_count) = (almonds.size, cells.size)
+  gpu.each_index(1, k => {
+    tend_in_order(
+      edit almonds.chunk(k, almond_count),
+      edit cells.chunk(k, cell_count),
+      roots,
+      light,
+      tick,
+    )
+  })
+}
+
+inline fn tend_in_order(
   edit almonds: [Almond],
   edit cells: [Cell],
   roots: [u32],
@@ -36,10 +54,12 @@ pub inline fn tend(
   tick: u32,
 ) {
   claim in_almonds(almonds) + buried(cells) == in_almonds(old almonds) + buried(old cells)
+  claim only_phosphorus_differs(cells, old cells)
 
   var dice = Dice.new(tick, 0)
   for _ in 0..roots_per_tick {
     invariant in_almonds(almonds) + buried(cells) == in_almonds(old almonds) + buried(old cells)
+    invariant only_phosphorus_differs(cells, old cells)
 
     place = Int(cell.any_root(roots, edit dice))
     tree = cells.get(place)?.tree else continue
@@ -52,6 +72,7 @@ pub inline fn tend(
   rows = u32.wrap(cells.size / lattice.width)
   for number in 0..almonds.size {
     invariant in_almonds(almonds) + buried(cells) == in_almonds(old almonds) + buried(old cells)
+    invariant only_phosphorus_differs(cells, old cells)
 
     almonds[number].age(edit cells, tree_of(number), rows, edit dice)
   }
@@ -73,6 +94,7 @@ fn share_sap(edit almond: Almond, edit root: Cell, brightness: u8) {
 
 inline fn Almond.age(edit self, edit cells: [Cell], tree: TreeId, rows: u32, edit dice: Dice) {
   claim @lump.phosphorus + buried(cells) == old @lump.phosphorus + buried(old cells)
+  claim only_phosphorus_differs(cells, old cells)
 
   if not @has_fallen {
     if @lump.phosphorus < ripe { return }

@@ -2,8 +2,10 @@
 // change it through the methods here, so its rules hold whatever they do.
 import gpu
 import ./almond { Almond, in_almonds }
-import ./cell { Cell, buried }
+import ./cell { Cell, only_phosphorus_differs }
+import ./fertilizer { in_pellets, pellet_grains }
 import ./ledger { energy, phosphorus, sunshine }
+import ./lump { Lump }
 import ./news
 import ./round { Round }
 import ./sunlight { Light }
@@ -14,19 +16,30 @@ pub type Market {
   pub readonly cells: gpu.Buffer<Cell>,
   pub readonly tips: gpu.Buffer<Tip>,
   pub readonly almonds: gpu.Buffer<Almond>,
+  pub readonly pellets: gpu.Buffer<Lump>,
   pub readonly roots: gpu.Buffer<u32>,
   pub readonly tick: u32 = 0,
+  next_pellet: Size = 0,
   spare_cells: gpu.Buffer<Cell>,
   spare_tips: gpu.Buffer<Tip>,
   tickets: gpu.Buffer<u32>,
   crowds: gpu.Buffer<u32>,
 }
-  claim @spare_cells.size == @cells.size and @spare_tips.size == @tips.size
+  // Phosphorus is never lost, and only the gardener adds any.
+  claim every method except [sprinkle] { @phosphorus() == old @phosphorus() }
 
-// Every grain of phosphorus in the world.
-pub spec fn Market.phosphorus(self) -> Int {
-  phosphorus(@tips.items(), @cells.items()) + in_almonds(@almonds.items())
+  // Nothing but a tick's sunshine adds to the sugar and the growth that sugar has paid for.
+  claim every method except [step, forage] { @energy() <= old @energy() }
+
+  claim @spare_cells.size == @cells.size and @spare_tips.size == @tips.size
+  claim @next_pellet < @pellets.size
+
+spec fn Market.phosphorus(self) -> Int {
+  in_lumps = in_almonds(@almonds.items()) + in_pellets(@pellets.items())
+  phosphorus(@tips.items(), @cells.items()) + in_lumps
 }
+
+spec fn Market.energy(self) -> Int { energy(@tips.items(), @cells.items()) }
 
 pub fn Market.new(cells: [Cell], tips: [Tip], almonds: [Almond]) -> Market {
   var roots = List<u32>()
@@ -38,6 +51,7 @@ pub fn Market.new(cells: [Cell], tips: [Tip], almonds: [Almond]) -> Market {
     cells: gpu.Buffer.of(cells),
     tips: gpu.Buffer.of(tips),
     almonds: gpu.Buffer.of(almonds),
+    pellets: gpu.Buffer.filled(fertilizer.most_pellets, Lump {}),
     roots: gpu.Buffer.of(roots),
     spare_cells: gpu.Buffer.of(cells),
     spare_tips: gpu.Buffer.of(tips),
@@ -46,23 +60,49 @@ pub fn Market.new(cells: [Cell], tips: [Tip], almonds: [Almond]) -> Market {
   }
 }
 
-pub fn Market.step(edit self, light: Light) {
-  claim @phosphorus() == old @phosphorus()
+// Drops a pellet of fertilizer on a cell.
+pub fn Market.sprinkle(edit self, bed: u32) {
+  claim old @phosphorus() <= @phosphorus() <= old @phosphorus() + pellet_grains
+  claim if old @phosphorus() < 4_000_000_000 { @phosphorus() == old @phosphorus() + pellet_grains }
 
+  slot = @next_pellet
+  spec before = @pellets.items()
+  prove before[slot].phosphorus <= in_pellets(before) <= @phosphorus()
+  @pellets.each((k, edit pellet) => {
+    if k == slot and pellet.phosphorus < 4_000_000_000 {
+      pellet = Lump { phosphorus: pellet.phosphorus + pellet_grains, bed }
+    }
+  })
+
+  prove @pellets.items() == before.with_item_at(slot, @pellets.items()[slot])
+  @next_pellet = (slot + 1) % @pellets.size
+}
+
+pub fn Market.step(edit self, light: Light) {
+  spec before = (old self).cells.items()
+  claim @energy() <= old @energy() + sunshine(before, light)
+  claim every place, here in @cells.items() { news.knows_honestly(here, u32.wrap(place), before) }
+
+  @move_lumps(light)
   @forage(light)
-  @almonds.edit_items((edit almonds) => @cells.edit_items((edit cells) => {
-    tend_crop(edit almonds, edit cells, @roots.items(), light, @tick)
-  }))
+}
+
+fn Market.move_lumps(edit self, light: Light) {
+  claim only_phosphorus_differs(@cells.items(), (old self).cells.items())
+
+  @cells.edit_items((edit cells) => {
+    @almonds.edit_items(
+      (edit almonds) => almond.tend(edit almonds, edit cells, @roots.items(), light, @tick)
+    )
+    @pellets.edit_items((edit pellets) => fertilizer.dissolve(edit pellets, edit cells, @tick))
+  })
 }
 
 // Every tip and every cell takes its turn.
 fn Market.forage(edit self, light: Light) {
-  spec tips = (old self).tips.items()
-  spec cells = (old self).cells.items()
-  claim phosphorus(@tips.items(), @cells.items()) == phosphorus(tips, cells)
-  claim energy(@tips.items(), @cells.items()) <= energy(tips, cells) + sunshine(cells, light)
-  claim @almonds.items() == (old self).almonds.items()
-  claim every place, here in @cells.items() { news.knows_honestly(here, u32.wrap(place), cells) }
+  spec before = (old self).cells.items()
+  claim @energy() <= old @energy() + sunshine(before, light)
+  claim every place, here in @cells.items() { news.knows_honestly(here, u32.wrap(place), before) }
 
   queue_up(edit @tickets, edit @crowds, @tips, @tick)
   now = Round {
@@ -108,20 +148,4 @@ fn queue_up(
       if tip.errand == :spore { none } else { (Int(tip.at), u32(1)) }
     },
   )
-}
-
-// There are few almonds, so one of the GPU's threads sees to them all, in order.
-fn tend_crop(edit almonds: [Almond], edit cells: [Cell], roots: [u32], light: Light, tick: u32) {
-  claim in_almonds(almonds) + buried(cells) == in_almonds(old almonds) + buried(old cells)
-
-  (almond_count, cell_count) = (almonds.size, cells.size)
-  gpu.each_index(1, k => {
-    almond.tend(
-      edit almonds.chunk(k, almond_count),
-      edit cells.chunk(k, cell_count),
-      roots,
-      light,
-      tick,
-    )
-  })
 }

@@ -48,3 +48,18 @@ test "without light the network dies, and it comes back with the sun" {
   run(edit market, 250)
   expect threads(market) > 100
 }
+
+test "a pellet dissolves into the soil around where it's dropped" {
+  var market = seedbed()
+  market.sprinkle(cell_at(500, 12))
+  run(edit market, 30)
+
+  var nearby = 0
+  for row in 8..=16 {
+    for column in 494..=506 {
+      nearby += market.cells.items()[row * lattice.width + column].purse.phosphorus
+    }
+  }
+
+  expect nearby == pellet_grains
+}

@@ -1,0 +1,42 @@
+// The gardener's pellets, which are the only way for new phosphorus to enter the world.
+import gpu
+import ./cell { Cell, buried, only_phosphorus_differs }
+import ./dice { Dice }
+import ./lump { Lump }
+
+pub const pellet_grains = 1500
+
+// The pellets take turns at this many places in a list. Each is long gone before its next turn,
+// unless the soil can't hold any more, and then what's left of it joins the new one.
+pub const most_pellets = 128
+
+// The age, in ticks, at which a pellet starts to dissolve.
+pub const settling_age = 10
+
+pub spec fn in_pellets(pellets: [Lump]) -> Int { pellets.sum(pellet => Int(pellet.phosphorus)) }
+
+// One tick for all of the pellets. There are few, so one of the GPU's threads sees to them all.
+pub fn dissolve(edit pellets: [Lump], edit cells: [Cell], tick: u32) {
+  claim in_pellets(pellets) + buried(cells) == in_pellets(old pellets) + buried(old cells)
+  claim only_phosphorus_differs(cells, old cells)
+
+  (pellet_count, cell_count) = (pellets.size, cells.size)
+  gpu.each_index(1, k => {
+    dissolve_in_order(edit pellets.chunk(k, pellet_count), edit cells.chunk(k, cell_count), tick)
+  })
+}
+
+inline fn dissolve_in_order(edit pellets: [Lump], edit cells: [Cell], tick: u32) {
+  claim in_pellets(pellets) + buried(cells) == in_pellets(old pellets) + buried(old cells)
+  claim only_phosphorus_differs(cells, old cells)
+
+  var dice = Dice.new(tick, 1)
+  for k in 0..pellets.size {
+    invariant in_pellets(pellets) + buried(cells) == in_pellets(old pellets) + buried(old cells)
+    invariant only_phosphorus_differs(cells, old cells)
+
+    if pellets[k].phosphorus == 0 { continue }
+    pellets[k].age +%= 1
+    if pellets[k].age >= settling_age { pellets[k].dissolve(edit cells, 6, 100, edit dice) }
+  }
+}
