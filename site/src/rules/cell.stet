@@ -14,11 +14,12 @@ pub data News { strength: u16 = 0, from: Way? = none }
 // If a tree has a root here, the purse is that root's. Otherwise it holds the soil's phosphorus.
 // There are three kinds of news: `demand` is of a good price for phosphorus, `supply` is of where
 // to get it cheaply, and `frontier` is of a thread that's growing into new ground. `crowd` is how
-// many tips were here in the last tick.
+// many tips were here in the last tick, and `trench` is how deep the spade has left it.
 pub data Cell {
   purse: Purse = Purse {},
   tree: TreeId? = none,
   crowd: u8 = 0,
+  trench: u8 = 0,
   thread: Thread = Thread {},
   demand: News = News {},
   supply: News = News {},

@@ -45,3 +45,13 @@ pub proof fn balances(now: Round, roots: [u32], light: Light, tips: [Tip], cells
     winners,
   )
 }
+
+pub proof fn only_threads_are_lost(cells: [Cell], before: [Cell]) {
+  require cells.size == before.size
+  require every k, was in before {
+    cells[k].purse == was.purse and cells[k].thread.vigor <= was.thread.vigor
+  }
+
+  claim cell.buried(cells) == cell.buried(before)
+  claim cells.sum(here => cell_energy(here)) <= before.sum(here => cell_energy(here))
+}

@@ -8,6 +8,7 @@ import ./ledger { energy, phosphorus, sunshine }
 import ./lump { Lump }
 import ./news
 import ./round { Round }
+import ./spade
 import ./sunlight { Light }
 import ./tip { Tip }
 
@@ -76,6 +77,16 @@ pub fn Market.sprinkle(edit self, bed: u32) {
 
   prove @pellets.items() == before.with_item_at(slot, @pellets.items()[slot])
   @next_pellet = (slot + 1) % @pellets.size
+}
+
+// Cuts every thread on the straight line between two cells.
+pub fn Market.cut(edit self, from: u32, to: u32) {
+  spec before = @cells.items()
+  @cells.each((place, edit here) => {
+    if spade.is_in_the_way(u32.wrap(place), from, to) { spade.dig(edit here) }
+  })
+
+  proof ledger.only_threads_are_lost(@cells.items(), before)
 }
 
 pub fn Market.step(edit self, light: Light) {

@@ -63,3 +63,18 @@ test "a pellet dissolves into the soil around where it's dropped" {
 
   expect nearby == pellet_grains
 }
+
+test "a trench keeps threads and news from crossing, until it fills in" {
+  var market = seedbed()
+  run(edit market, 150)
+  market.cut(cell_at(108, 0), cell_at(108, rows - 1))
+  run(edit market, 900)
+  expect beyond_the_trench(market).all(here => here.demand.strength == 0)
+
+  run(edit market, 400)
+  expect beyond_the_trench(market).any(here => here.demand.strength > 0)
+}
+
+fn beyond_the_trench(market: Market) -> List<Cell> {
+  market.cells.items().chunks(lattice.width).list().flat_map(row => row[108..])
+}

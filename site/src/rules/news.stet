@@ -26,7 +26,7 @@ pub inline fn listen(edit here: Cell, place: u32, before: [Cell]) {
   claim here.thread.vigor == old here.thread.vigor
 
   if not here.thread.is_alive() {
-    here = Cell { purse: here.purse, tree: here.tree }
+    here = Cell { purse: here.purse, tree: here.tree, trench: here.trench }
     return
   }
 

@@ -3,6 +3,7 @@
 import ./cell { Cell }
 import ./dice { Dice }
 import ./news
+import ./spade
 import ./steering
 import ./sunlight { Light }
 import ./thread { vigor_per_grain }
@@ -78,6 +79,7 @@ pub inline fn Round.next_cell(self, place: Size, light: Light) -> Cell {
   var here = @cell_after_meeting(place), dice = Dice.new(u32.wrap(place), @tick *% 4 +% 3)
   sunlight.shine(edit here, light, edit dice)
   here.thread.wither()
+  spade.fill_in(edit here, @tick)
   here.crowd = u8(min(@crowds.get(place) else 0, 255))
   news.listen(edit here, u32.wrap(place), @cells)
   here

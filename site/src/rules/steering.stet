@@ -158,9 +158,9 @@ inline fn burrow(edit tip: Tip, here: Cell, cells: [Cell], edit dice: Dice) -> B
 inline fn reach(edit tip: Tip, here: Cell, heading: Heading, cells: [Cell]) -> ignorable Bool {
   stride = lattice.stride(here.thread.spot, heading)
   there = lattice.neighbor(tip.at, stride.way)
-  if tip.purse.sugar < growth_cost or lattice.is_margin(there) or Int(there) >= cells.size {
-    return false
-  }
+  is_open =
+    Int(there) < cells.size and not lattice.is_margin(there) and cell.at(cells, there).trench == 0
+  if tip.purse.sugar < growth_cost or not is_open { return false }
 
   (tip.reaching, tip.heading) = (stride, heading)
   true

@@ -77,7 +77,8 @@ fn stir(edit tip: Tip, edit here: Cell, edit dice: Dice) -> Bool {
     return trade.hand_over(edit tip.purse, edit here.purse, tip.purse.phosphorus)
   }
 
-  if not here.is_root() or here.purse.sugar < brimming or tip.purse.sugar > 0 { return false }
+  is_inviting = here.is_root() and here.purse.sugar >= brimming and here.trench == 0
+  if not is_inviting or tip.purse.sugar > 0 { return false }
   tip.heading = u8.wrap(dice.roll())
   if not here.thread.is_alive() { here.thread = Thread { heading: tip.heading } }
   here.purse.sugar -= first_meal
@@ -88,9 +89,8 @@ fn stir(edit tip: Tip, edit here: Cell, edit dice: Dice) -> Bool {
 
 // Lays a new thread in a bare cell, or grafts onto the one that's there.
 fn grow(edit tip: Tip, edit here: Cell, stride: Stride) -> Bool {
-  if tip.purse.sugar < growth_cost or here.thread.is_alive() and here.thread.graft is not none {
-    return false
-  }
+  is_full = here.thread.is_alive() and here.thread.graft is not none
+  if tip.purse.sugar < growth_cost or is_full or here.trench > 0 { return false }
 
   back = lattice.opposite(stride.way)
   if not here.thread.is_alive() {
