@@ -126,6 +126,36 @@ test "threads spread from the gold nodules on the roots" {
     > 30
 }
 
+// With one point, this is a tap.
+fn drag_through(tab: BrowserTab, points: [(F64, F64)]) {
+  for k, (x, y) in points {
+    tab.point_at(css("canvas"), x, y + 190)
+    if k == 0 { tab.pointer_down() }
+  }
+
+  tab.pointer_up()
+}
+
+test "tapping a tree unrolls its awning and darkens it, and its sign rolls the awning up" {
+  set_time_limit(5m)
+  tab = open_orchard()
+  tab.click("Pause")
+  (in_the_sun, next_door) =
+    (brightness(color_at(tab, 330, -45)), brightness(color_at(tab, 580, -45)))
+
+  drag_through(tab, [(387, -90)])
+  let_grow(tab, 1s)
+  expect tab.texts(css(".sign[aria-pressed=true] strong")) == ["Marcona"]
+  expect count_along(tab, 360, 416, -152, color => color.r > 130 and color.g < 100) > 20
+  expect brightness(color_at(tab, 330, -45)) < in_the_sun * 2 / 3
+  expect brightness(color_at(tab, 580, -45)) == next_door
+  expect tab.bounding_box("Shade Marcona").x == 399
+
+  tab.click("Shade Marcona")
+  let_grow(tab, 1s)
+  expect brightness(color_at(tab, 330, -45)) == in_the_sun
+}
+
 test "a browser with no GPU is told why there's nothing to see" {
   expect open_tab("/").is_visible("This page needs WebGPU.")
 }

@@ -52,6 +52,10 @@ pub fn Viewport.point_under(self, x: F64, y: F64) -> Vec2 {
   vec2(F32(across), F32(down))
 }
 
+pub fn Viewport.window_point(self, at: Vec2) -> (F64, F64) {
+  (@placement.x + F64(at.x) * @placement.scale, @placement.y + F64(at.y) * @placement.scale)
+}
+
 pub fn Viewport.camera(self) -> Camera2d {
   top_left = @point_under(0.0, 0.0)
   Camera2d { top_left, size: @point_under(@width, @height) - top_left }

@@ -45,6 +45,12 @@ const twig_radius: F32 = 0.22
 pub fn foot_of(tree: TreeId) -> Vec2 { vec2(137 + F32(tree) * 250, 0) }
 pub fn nearest_tree(x: F32) -> TreeId { u8(((x - 12) / 250).to_int_clamped(0, 3)) }
 
+// The tree that's at a place above the ground, or near enough for a tap.
+pub fn tree_at(at: Vec2) -> TreeId? {
+  tree = nearest_tree(at.x)
+  if -175 < at.y < 0 and (at.x - foot_of(tree).x).abs() < 98 { tree } else { none }
+}
+
 pub fn roots(tree: TreeId, edit rng: Rng) -> List<Limb> {
   var shoots = List<Shoot>()
   for k in 0..5 {

@@ -1,5 +1,6 @@
 // The orchard and the market beneath it.
 import random
+import shading { saturate }
 import ./planting
 import ./rules/cell { TreeId, tree_count }
 import ./rules/market { Market }
@@ -10,7 +11,12 @@ import ./wood { Limb }
 pub const tip_count = 100_000
 pub const ticks_per_second = 30
 
-pub type World { pub readonly market: Market, pub readonly limbs: List<Limb> }
+// `shade` is how far each tree's awning is unrolled, from 0 to 1.
+pub type World {
+  pub readonly market: Market,
+  pub readonly limbs: List<Limb>,
+  pub readonly shade: [F32; tree_count] = [0; tree_count],
+}
 
 pub fn World.new(seed: Int) -> World {
   var rng = random.new(seed), roots = List<Limb>(), crowns = List<Limb>()
@@ -24,4 +30,17 @@ pub fn World.new(seed: Int) -> World {
   World { market, limbs: roots + crowns }
 }
 
-pub fn World.step(edit self) { @market.step(sunlight.full_sun) }
+pub fn World.move_awnings(edit self, shaded: [Bool; tree_count], seconds: F32) {
+  for tree, edit unrolled in @shade {
+    unrolled = saturate(if shaded[tree] { unrolled + seconds } else { unrolled - seconds })
+  }
+}
+
+pub fn World.step(edit self) {
+  var light = sunlight.full_sun
+  for tree, unrolled in @shade {
+    light[tree] = u8((255 * (1 - unrolled)).to_int_clamped(0, 255))
+  }
+
+  @market.step(light)
+}

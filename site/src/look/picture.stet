@@ -6,6 +6,7 @@ import shading { Rgb, Vec2, exp, transparent }
 import ../rules/cell { Cell }
 import ../world { World }
 import ./almonds { Stalk }
+import ./awnings
 import ./contacts
 import ./foliage { Sprig }
 import ./glow
@@ -56,6 +57,7 @@ pub fn Picture.draw(edit self, canvas: HTMLCanvasElement, world: World, lens: Le
     grains.draw(edit pass, @grains, lens)
     worms.draw(edit pass, @rings, world.market.almonds, lens)
     almonds.draw(edit pass, @stalks, world.market.almonds, lens)
+    awnings.draw(edit pass, awnings.of(world.shade), lens)
   })
 
   halo = glow.of(edit frame, scene, lens)

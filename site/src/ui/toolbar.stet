@@ -1,0 +1,26 @@
+// The buttons along the bottom of the window.
+import icons { Drawing, Icon }
+import ./garden
+
+pub view Toolbar() {
+  <div class="toolbar panel" role="toolbar" aria-label="The gardener's tools">
+    <Toggle
+      label="Pause"
+      icon={icons.pause}
+      is_on={garden.pace == :paused}
+      on.press={garden.toggle_pace(:paused)}
+    />
+    <Toggle
+      label="Hurry"
+      icon={icons.fast_forward}
+      is_on={garden.pace == :fast}
+      on.press={garden.toggle_pace(:fast)}
+    />
+  </div>
+}
+
+view Toggle(label: Str, icon: Drawing, is_on: Bool, on.press) {
+  <button class="ghost" aria-pressed={is_on} on.click={on.press()}>
+    <Icon name={icon}/><span>{label}</span>
+  </button>
+}
