@@ -37,3 +37,7 @@ canvas { position: fixed; inset: 0; width: 100%; height: 100%; touch-action: non
 .toolbar button { flex-direction: column; gap: 2px; height: auto; padding: 0.4rem 0.6rem; font-size: 0.75rem; }
 .toolbar svg { width: 1.2rem; height: 1.2rem; }
 .toolbar [aria-pressed="true"] { color: #1b1206; background: var(--primary); }
+.toolbar hr { width: 1px; height: auto; margin: 0.4rem 3px; border: 0; background: rgb(255 255 255 / 0.14); }
+
+canvas.with-fertilizer, canvas.with-spade { cursor: crosshair; }
+canvas.with-hand { cursor: grab; }

@@ -39,7 +39,7 @@ task play {
     ticks = seconds * ticks_per_second * garden.pace.speed
     (last_frame, time, ticks_due) = (now, time + seconds, ticks_due + ticks)
 
-    world.move_awnings(garden.shaded, F32(seconds))
+    do_the_gardening(edit world, seconds)
     while ticks_due >= 1.0 {
       world.step()
       ticks_due -= 1.0
@@ -50,6 +50,22 @@ task play {
     camera = stage.viewport.camera()
     lens = Lens { camera, pixel: camera.size.x / F32(max(canvas.width, 1)), time: F32(time) }
     picture.draw(canvas, world, lens, F32(ticks))
+  }
+}
+
+// A stroke ends with a handful of fertilizer, so that a tap is worth making.
+const handful = 10
+const pellets_per_second = 60.0
+
+fn do_the_gardening(edit world: World, seconds: F64) {
+  world.move_awnings(garden.shaded, F32(seconds))
+  stroke = garden.take_stroke() else return
+  poured = (seconds * pellets_per_second + F64(Random.below(100)) / 100.0).to_int_clamped(0, 20)
+  match garden.tool {
+    :fertilizer =>
+      world.sprinkle(stroke.from, stroke.to, if stroke.is_over { handful } else { poured })
+    :spade => world.cut(stroke.from, stroke.to)
+    :hand => {}
   }
 }
 

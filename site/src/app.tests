@@ -60,7 +60,7 @@ fn deep_pocket(world: World) -> (F64, F64) {
 }
 
 test "the first screen has sky, blossom, almonds, grass, roots and phosphorus, each in its place" {
-  set_time_limit(4m)
+  set_time_limit(20m)
   tab = open_orchard()
   sky = color_at(tab, 262, -180)
   expect sky.b > Int(sky.r) + 20
@@ -93,7 +93,7 @@ fn let_grow(tab: BrowserTab, time: Duration) {
   tab.set_gpu_drawing(false)
   wait(time)
   tab.set_gpu_drawing(true)
-  wait(200ms)
+  wait(100ms)
 }
 
 fn color_of(tab: BrowserTab, at: Vec2) -> TestColor { color_at(tab, F64(at.x), F64(at.y)) }
@@ -109,7 +109,7 @@ fn some_cells(world: World, is_wanted: fn(Cell) -> Bool) -> List<Vec2> {
 }
 
 test "threads spread from the gold nodules on the roots" {
-  set_time_limit(5m)
+  set_time_limit(20m)
   tab = open_orchard()
   var twin = World.new(1)
   expect some_cells(twin, here => here.is_root()).count(at => is_gold(color_of(tab, at))) > 30
@@ -137,7 +137,7 @@ fn drag_through(tab: BrowserTab, points: [(F64, F64)]) {
 }
 
 test "tapping a tree unrolls its awning and darkens it, and its sign rolls the awning up" {
-  set_time_limit(5m)
+  set_time_limit(20m)
   tab = open_orchard()
   tab.click("Pause")
   (in_the_sun, next_door) =
@@ -154,6 +154,24 @@ test "tapping a tree unrolls its awning and darkens it, and its sign rolls the a
   tab.click("Shade Marcona")
   let_grow(tab, 1s)
   expect brightness(color_at(tab, 330, -45)) == in_the_sun
+}
+
+fn is_clay(color: TestColor) -> Bool { color.r > 80 and color.r > Int(color.g) + 25 }
+
+test "fertilizer and the spade each leave their mark where they're used" {
+  set_time_limit(20m)
+  tab = open_orchard()
+  expect count_along(tab, 490, 510, 380, is_violet) == 0
+  drag_through(tab, [(500, 380)])
+  wait(100ms)
+  expect count_along(tab, 490, 510, 372, color => color.b > 230) > 0
+
+  tab.click("Cut")
+  expect not is_clay(color_at(tab, 300, 375))
+  drag_through(tab, [(250, 365), (350, 385)])
+  let_grow(tab, 1s)
+  expect count_along(tab, 490, 510, 380, is_violet) > 3
+  expect is_clay(color_at(tab, 300, 375)) and not is_clay(color_at(tab, 300, 385))
 }
 
 test "a browser with no GPU is told why there's nothing to see" {

@@ -48,6 +48,10 @@ pub fn cell_under(at: Vec2) -> u32? {
   lattice.cell_at(u32(column), u32(row))
 }
 
+pub fn nearest_cell(at: Vec2) -> u32 {
+  lattice.cell_at(u32(at.x.to_int_clamped(0, width - 1)), u32(at.y.to_int_clamped(0, depth - 1)))
+}
+
 // A ragged lens of ore, which has `richest` grains in each cell at its middle.
 fn bury(edit cells: [Cell], center: Vec2, radius: F32, richest: F32) {
   reach = (radius * 1.8).to_int_clamped(1, 64)

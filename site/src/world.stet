@@ -1,8 +1,9 @@
 // The orchard and the market beneath it.
 import random
-import shading { saturate }
+import shading { Vec2, direction, saturate }
 import ./planting
 import ./rules/cell { TreeId, tree_count }
+import ./rules/fertilizer { pellet_grains }
 import ./rules/market { Market }
 import ./rules/sunlight
 import ./rules/tip { Tip }
@@ -11,11 +12,16 @@ import ./wood { Limb }
 pub const tip_count = 100_000
 pub const ticks_per_second = 30
 
-// `shade` is how far each tree's awning is unrolled, from 0 to 1.
+// The gardener's sack holds far more than the world starts with, but it isn't bottomless.
+const sack = 600_000_000
+
+// `shade` is how far each tree's awning is unrolled, from 0 to 1, and `added` is how many grains
+// the gardener has sprinkled.
 pub type World {
   pub readonly market: Market,
   pub readonly limbs: List<Limb>,
   pub readonly shade: [F32; tree_count] = [0; tree_count],
+  pub readonly added: Int = 0,
 }
 
 pub fn World.new(seed: Int) -> World {
@@ -34,6 +40,22 @@ pub fn World.move_awnings(edit self, shaded: [Bool; tree_count], seconds: F32) {
   for tree, edit unrolled in @shade {
     unrolled = saturate(if shaded[tree] { unrolled + seconds } else { unrolled - seconds })
   }
+}
+
+// Scatters pellets along a line. Any that miss the soil stay in the sack.
+pub fn World.sprinkle(edit self, from: Vec2, to: Vec2, pellets: Int) {
+  for k in 0..pellets {
+    seed = @added + k
+    scatter = direction(shading.random(seed) * 99) * (shading.random(-seed) * 7)
+    bed = planting.cell_under(from.mix(to, F32(k + 1) / F32(pellets)) + scatter) else continue
+    if @added >= sack { return }
+    @market.sprinkle(bed)
+    @added += pellet_grains
+  }
+}
+
+pub fn World.cut(edit self, from: Vec2, to: Vec2) {
+  @market.cut(planting.nearest_cell(from), planting.nearest_cell(to))
 }
 
 pub fn World.step(edit self) {

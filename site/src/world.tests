@@ -9,3 +9,13 @@ test "a shaded tree stops bidding, and its neighbor doesn't" {
   for _ in 0..170 { world.step() }
   expect bids_of(world, 1) < 100 and bids_of(world, 2) > 10_000
 }
+
+test "only the pellets that land in the soil are counted" {
+  var world = World.new(1)
+  world.sprinkle(shading.vec2(500, -40), shading.vec2(600, -40), 5)
+  expect world.added == 0
+
+  world.sprinkle(shading.vec2(500, 40), shading.vec2(600, 40), 5)
+  expect world.added == 7500
+  expect world.market.pellets.items().sum(pellet => Int(pellet.phosphorus)) == 7500
+}

@@ -13,6 +13,7 @@ import ./glow
 import ./grains { Grain }
 import ./lens { Lens }
 import ./limbs
+import ./pellets
 import ./sky
 import ./soil
 import ./threads { Strand }
@@ -57,6 +58,7 @@ pub fn Picture.draw(edit self, canvas: HTMLCanvasElement, world: World, lens: Le
     grains.draw(edit pass, @grains, lens)
     worms.draw(edit pass, @rings, world.market.almonds, lens)
     almonds.draw(edit pass, @stalks, world.market.almonds, lens)
+    pellets.draw(edit pass, world.market.pellets, lens)
     awnings.draw(edit pass, awnings.of(world.shade), lens)
   })
 

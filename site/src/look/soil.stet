@@ -1,7 +1,8 @@
 // The soil in its layers, and the phosphorus that lies in it.
-import shading { Rgb, Vec2, floor, fract, mix, noise, random, rgb, saturate, sin, smoothstep, vec2 }
+import shading { Rgb, Vec2, floor, fract, noise, random, rgb, saturate, sin, smoothstep, vec2 }
 import ../planting
 import ../rules/cell { Cell }
+import ../rules/spade
 import ./lens { Lens, violet }
 
 // The height of the ground, which is a little above the first row of cells.
@@ -9,8 +10,9 @@ pub fn surface(x: F32) -> F32 { -1 - noise(vec2(x / 40, 0.5)) * 2.5 }
 
 pub inline fn color_at(at: Vec2, cells: [Cell], lens: Lens) -> Rgb {
   ground = earth(at, lens)
-  ground.mix(ground * 1.7 + 0.002, stone(at, 17, lens) + stone(at + 77, 6.1, lens) * 0.5)
-    + ore(at, cells, lens)
+  stones = stone(at, 17, lens) + stone(at + 77, 6.1, lens) * 0.5
+  found = survey(at, cells)
+  ground.mix(ground * 1.7 + 0.002, stones) + ore(at, found.x, lens) + trench(at, found.y)
 }
 
 // It's dark, so that the threads show, and it cools from humus to clay to bedrock.
@@ -39,17 +41,28 @@ fn stone(at: Vec2, spacing: F32, lens: Lens) -> F32 {
 }
 
 // Phosphorus is a violet stain, with crystals that glint in it.
-inline fn ore(at: Vec2, cells: [Cell], lens: Lens) -> Rgb {
-  corner = at - 0.5
-  top = mix(richness(corner, cells), richness(corner + vec2(1, 0), cells), fract(corner.x))
-  bottom = mix(richness(corner + vec2(0, 1), cells), richness(corner + 1, cells), fract(corner.x))
-  amount = mix(top, bottom, fract(corner.y))
+fn ore(at: Vec2, richness: F32, lens: Lens) -> Rgb {
   crystal = noise(at * 1.1).powi(3) * (1 + sin(lens.time * 1.7 + noise(at * 0.4) * 25) * 0.6)
-  violet * (amount * (0.1 + amount * 0.12 + crystal * 0.9))
+  violet * (richness * (0.1 + richness * 0.12 + crystal * 0.9))
 }
 
-inline fn richness(at: Vec2, cells: [Cell]) -> F32 {
-  place = planting.cell_under(at) else return 0
+// A trench shows as fresh red clay, which crumbles away as it fills in.
+fn trench(at: Vec2, depth: F32) -> Rgb {
+  crumbs = noise(at * 0.8)
+  rgb(0.2, 0.05, 0.02) * (smoothstep(0, 0.5, depth - crumbs * 0.25) * (0.4 + crumbs))
+}
+
+// The soil's richness (x) and the depth of any trench (y), blended between the four nearest cells.
+inline fn survey(at: Vec2, cells: [Cell]) -> Vec2 {
+  corner = at - 0.5
+  top = probe(corner, cells).mix(probe(corner + vec2(1, 0), cells), fract(corner.x))
+  bottom = probe(corner + vec2(0, 1), cells).mix(probe(corner + 1, cells), fract(corner.x))
+  top.mix(bottom, fract(corner.y))
+}
+
+inline fn probe(at: Vec2, cells: [Cell]) -> Vec2 {
+  place = planting.cell_under(at) else return Vec2.zero()
   here = cell.at(cells, place)
-  if here.is_root() { 0 } else { min(F32(here.purse.phosphorus) / 450, 2.5).sqrt() }
+  richness = if here.is_root() { 0 } else { min(F32(here.purse.phosphorus) / 450, 2.5).sqrt() }
+  vec2(richness, F32(here.trench) / spade.depth)
 }

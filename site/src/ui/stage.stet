@@ -8,6 +8,7 @@ import ./garden
 pub var screen: HTMLCanvasElement? = none
 pub var viewport = Viewport()
 var pointers = gestures.Pointers.new()
+var is_working = false
 
 pub fn fit(canvas: HTMLCanvasElement) {
   @viewport.resize(F64(canvas.client_width), F64(canvas.client_height))
@@ -15,10 +16,34 @@ pub fn fit(canvas: HTMLCanvasElement) {
 
 pub fn move_view(motion: Motion) { @viewport.follow(motion) }
 
-fn tap(event: PointerEvent) {
-  if wood.tree_at(@viewport.point_under(event.x, event.y)) is some(tree) {
-    garden.toggle_shade(tree)
+// A drag that starts in the soil uses the tool. Any other moves the view, and so do two fingers.
+fn press(event: PointerEvent) {
+  @pointers.press(event)
+  is_in_soil = @viewport.point_under(event.x, event.y).y > 0
+  @is_working = is_in_soil and garden.tool != :hand and event.button == 0 and @pointers.count() == 1
+  garden.lift_tool()
+}
+
+fn drag(event: PointerEvent) {
+  motion = @pointers.move(event) else return
+  if not @is_working { return move_view(motion) }
+  from = @viewport.point_under(motion.x - motion.dx, motion.y - motion.dy)
+  garden.drag_tool(from, @viewport.point_under(motion.x, motion.y))
+}
+
+fn lift(event: PointerEvent) {
+  at = @viewport.point_under(event.x, event.y)
+  if @pointers.lift(event) and event.button == 0 {
+    if wood.tree_at(at) is some(tree) { garden.toggle_shade(tree) }
+    if @is_working { garden.drag_tool(at, at) }
   }
+
+  garden.lift_tool()
+}
+
+fn cancel(event: PointerEvent) {
+  @pointers.cancel(event)
+  garden.lift_tool()
 }
 
 pub view Stage() {
@@ -26,10 +51,12 @@ pub view Stage() {
     role="img"
     aria-label="Four almond trees, and a network of fungal threads in the soil beneath them."
     on.mount={@screen = element}
-    on.pointerdown={@pointers.press(event)}
-    on.pointermove={if @pointers.move(event) is some(motion) { move_view(motion) }}
-    on.pointerup={if @pointers.lift(event) { tap(event) }}
-    on.pointercancel={@pointers.cancel(event)}
+    class="with-{garden.tool.name}"
+    on.pointerdown={press(event)}
+    on.pointermove={drag(event)}
+    on.pointerup={lift(event)}
+    on.pointercancel={cancel(event)}
+    on.contextmenu.prevent={}
     on.wheel.prevent={move_view(gestures.wheel(event, always_zooms: true))}
   ></canvas>
 }

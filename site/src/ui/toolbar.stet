@@ -1,9 +1,13 @@
 // The buttons along the bottom of the window.
 import icons { Drawing, Icon }
-import ./garden
+import ./garden { Tool }
 
 pub view Toolbar() {
   <div class="toolbar panel" role="toolbar" aria-label="The gardener's tools">
+    <ToolButton tool={:fertilizer} label="Fertilize" icon={icons.sparkles}/>
+    <ToolButton tool={:spade} label="Cut" icon={icons.shovel}/>
+    <ToolButton tool={:hand} label="Move" icon={icons.hand}/>
+    <hr/>
     <Toggle
       label="Pause"
       icon={icons.pause}
@@ -17,6 +21,10 @@ pub view Toolbar() {
       on.press={garden.toggle_pace(:fast)}
     />
   </div>
+}
+
+view ToolButton(tool: Tool, label: Str, icon: Drawing) {
+  <Toggle label={label} icon={icon} is_on={garden.tool == tool} on.press={garden.choose(tool)}/>
 }
 
 view Toggle(label: Str, icon: Drawing, is_on: Bool, on.press) {
