@@ -19,8 +19,9 @@ canvas { position: fixed; inset: 0; width: 100%; height: 100%; touch-action: non
   position: absolute;
   display: grid;
   gap: 0;
-  justify-content: start;
+  grid-template-columns: 100%;
   justify-items: start;
+  width: 6.9rem;
   height: auto;
   padding: 0.2rem 0.55rem 0.25rem;
   translate: 0 -100%;
@@ -41,3 +42,35 @@ canvas { position: fixed; inset: 0; width: 100%; height: 100%; touch-action: non
 
 canvas.with-fertilizer, canvas.with-spade { cursor: crosshair; }
 canvas.with-hand { cursor: grab; }
+
+.gold { color: #ffc65c; }
+.violet { color: #bf9bff; }
+
+.sign small { color: inherit; font-size: 0.75rem; font-weight: 400; font-variant-numeric: tabular-nums; }
+.sign .chart { width: 100%; height: 12px; overflow: visible; fill: none; stroke: #ffc65c; }
+.sign .chart polyline { vector-effect: non-scaling-stroke; }
+
+.ledger { position: fixed; left: 0.75rem; bottom: 0.75rem; width: 23.5rem; padding: 0.55rem 0.8rem; pointer-events: none; }
+.ledger h1 { margin: 0; font: 400 1.15rem/1.3 var(--font-heading); }
+.ledger .total { margin: 0; font-size: 0.8rem; }
+.ledger dl { display: flex; justify-content: space-between; gap: 0.5rem; margin: 0; font-size: 0.75rem; }
+.ledger dt { color: var(--tint, #b5ab9b); font-size: inherit; }
+.ledger dd { margin: 0; }
+.ledger dd, .ledger b { font-variant-numeric: tabular-nums; }
+.shares { display: flex; gap: 2px; height: 4px; margin: 0.3rem 0; }
+.shares i { border-radius: 2px; background: var(--tint); }
+.soil { --tint: #a583f5; }
+.fungus { --tint: #7fc3d6; }
+.trees { --tint: #f3b4c4; }
+
+@media (max-width: 860px) {
+  .ledger { inset: 0.5rem 0.5rem auto; width: auto; max-width: 23.5rem; padding: 0.35rem 0.7rem; }
+  .ledger h1 { font-size: 1rem; }
+  .toolbar { inset: auto 0.5rem 0.5rem; justify-content: space-around; gap: 0; }
+  .toolbar button { min-width: 0; padding-inline: 0.3rem; font-size: 0.7rem; }
+}
+
+/* A small window has no room for the details. */
+@media (max-width: 860px) and (max-height: 700px) {
+  .ledger dl, .sign .chart { display: none; }
+}

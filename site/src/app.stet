@@ -4,11 +4,14 @@ import gpu
 import graphics
 import ./look/lens { Lens }
 import ./look/picture { Picture }
+import ./ui/figures { Ledger }
 import ./ui/garden
 import ./ui/signs { Signs }
 import ./ui/stage { Stage }
 import ./ui/toolbar { Toolbar }
 import ./world { World, ticks_per_second }
+
+const census_seconds = 0.5
 
 var has_gpu: Bool? = none
 
@@ -30,7 +33,8 @@ task play {
 
   var world = World.new(1)
   var picture = Picture.new(world)
-  var last_frame = await Window.next_frame(), time = 0.0, ticks_due = 0.0
+  var last_frame = await Window.next_frame(), time = 0.0, ticks_due = 0.0, next_census = 0.0
+  figures.forget()
   loop {
     now = await Window.next_frame()
 
@@ -43,6 +47,11 @@ task play {
     while ticks_due >= 1.0 {
       world.step()
       ticks_due -= 1.0
+    }
+
+    if time >= next_census {
+      figures.count(world)
+      next_census = time + census_seconds
     }
 
     graphics.resize_to_display(canvas, most_pixels: 3_000_000)
@@ -74,6 +83,7 @@ view Page() {
     <Stage/>
     if @has_gpu == true {
       <Signs/>
+      <Ledger/>
       <Toolbar/>
     } else if @has_gpu == false {
       <p class="notice">"This page needs WebGPU."</p>

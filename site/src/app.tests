@@ -1,5 +1,6 @@
 import shading { Vec2 }
 import test_tabs { BrowserTab, TestColor, css, open_blank_tab, open_tab, wait }
+import ./census
 import ./look/almonds
 import ./look/lens { knot }
 import ./rules/cell { Cell }
@@ -140,6 +141,7 @@ test "tapping a tree unrolls its awning and darkens it, and its sign rolls the a
   set_time_limit(20m)
   tab = open_orchard()
   tab.click("Pause")
+  expect tab.texts(css(".sign small")) == List.filled(4, Text("bids 38 sugar"))
   (in_the_sun, next_door) =
     (brightness(color_at(tab, 330, -45)), brightness(color_at(tab, 580, -45)))
 
@@ -161,17 +163,21 @@ fn is_clay(color: TestColor) -> Bool { color.r > 80 and color.r > Int(color.g) +
 test "fertilizer and the spade each leave their mark where they're used" {
   set_time_limit(20m)
   tab = open_orchard()
+  stock = census.take_of(World.new(1).market).read().phosphorus()
+  expect tab.texts(css(".total")) == ["{stock.with_commas()} grains of phosphorus"]
   expect count_along(tab, 490, 510, 380, is_violet) == 0
   drag_through(tab, [(500, 380)])
   wait(100ms)
   expect count_along(tab, 490, 510, 372, color => color.b > 230) > 0
 
   tab.click("Cut")
-  expect not is_clay(color_at(tab, 300, 375))
-  drag_through(tab, [(250, 365), (350, 385)])
+  expect count_along(tab, 640, 660, 385, is_clay) == 0
+  drag_through(tab, [(600, 385), (700, 385)])
   let_grow(tab, 1s)
   expect count_along(tab, 490, 510, 380, is_violet) > 3
-  expect is_clay(color_at(tab, 300, 375)) and not is_clay(color_at(tab, 300, 385))
+  expect tab.texts(css(".total"))
+    == ["{(stock + 15_000).with_commas()} grains of phosphorus, 15,000 from you"]
+  expect count_along(tab, 640, 660, 385, is_clay) > 3
 }
 
 test "a browser with no GPU is told why there's nothing to see" {

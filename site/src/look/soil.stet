@@ -12,7 +12,7 @@ pub inline fn color_at(at: Vec2, cells: [Cell], lens: Lens) -> Rgb {
   ground = earth(at, lens)
   stones = stone(at, 17, lens) + stone(at + 77, 6.1, lens) * 0.5
   found = survey(at, cells)
-  ground.mix(ground * 1.7 + 0.002, stones) + ore(at, found.x, lens) + trench(at, found.y)
+  trenched(ground.mix(ground * 1.7 + 0.002, stones), at, found.y) + ore(at, found.x, lens)
 }
 
 // It's dark, so that the threads show, and it cools from humus to clay to bedrock.
@@ -46,10 +46,10 @@ fn ore(at: Vec2, richness: F32, lens: Lens) -> Rgb {
   violet * (richness * (0.1 + richness * 0.12 + crystal * 0.9))
 }
 
-// A trench shows as fresh red clay, which crumbles away as it fills in.
-fn trench(at: Vec2, depth: F32) -> Rgb {
-  crumbs = noise(at * 0.8)
-  rgb(0.2, 0.05, 0.02) * (smoothstep(0, 0.5, depth - crumbs * 0.25) * (0.4 + crumbs))
+// A trench is a dark gap with clods of red clay in it, which fade as it fills in.
+fn trenched(ground: Rgb, at: Vec2, depth: F32) -> Rgb {
+  clods = smoothstep(0.45, 0.75, noise(at * 0.75))
+  ground.mix(rgb(0.3, 0.085, 0.035) * clods, smoothstep(0, 0.5, depth))
 }
 
 // The soil's richness (x) and the depth of any trench (y), blended between the four nearest cells.

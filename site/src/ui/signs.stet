@@ -1,8 +1,10 @@
-// The sign beside each tree, which shades it when it's pressed.
+// The sign beside each tree, which gives its price, and shades it when it's pressed.
 import icons { Icon }
 import shading { vec2 }
+import ../census { Stall }
 import ../rules/cell { TreeId, tree_count }
 import ../wood
+import ./figures
 import ./garden
 import ./stage
 
@@ -30,5 +32,27 @@ view Sign(tree: TreeId) {
     <strong>
       <Icon name={if @is_shaded { icons.umbrella } else { icons.sun }}/>{names[Int(tree)]}
     </strong>
+    <Price stalls={figures.history.map(census => census.stalls[Int(tree)])}/>
   </button>
+}
+
+// `stalls` is the tree's recent history. A tree that bids nothing is a seller.
+view Price(stalls: [Stall]) {
+  now = stalls.last() else return
+
+  if now.bid() > 0 {
+    <small>"bids " <b class="gold">"{now.bid()} sugar"</b></small>
+  } else {
+    <small>"asks " <b class="violet">"{now.ask()} sugar"</b></small>
+  }
+
+  <svg class="chart" viewBox="0 0 60 100" preserveAspectRatio="none" aria-hidden="true">
+    <polyline points={chart_points(stalls)}/>
+  </svg>
+}
+
+// The line starts out level, and the history comes in from the right.
+fn chart_points(stalls: [Stall]) -> Text {
+  missing = figures.history_length - stalls.size
+  List.filled_by(figures.history_length, x => "{x},{100 - stalls[max(x - missing, 0)].bid()}").join(" ")
 }
