@@ -2,7 +2,6 @@
 import gpu
 import ./rules/almond { Almond }
 import ./rules/cell { Cell, tree_count }
-import ./rules/lump { Lump }
 import ./rules/market { Market }
 import ./rules/tip { Tip }
 

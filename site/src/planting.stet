@@ -13,12 +13,12 @@ pub const depth = 400
 // Thicker roots are corky, and don't trade.
 const thickest_feeder: F32 = 0.8
 
-pub fn soil(roots: [Limb], edit rng: Rng) -> List<Cell> {
-  var cells = List.filled(width * depth, Cell {})
-  for _ in 0..60 {
-    bury(edit cells, somewhere(edit rng, 125), between(edit rng, 5, 10), 450)
-  }
+// Where the large pockets of phosphorus are. They're all below most of the roots.
+pub fn pockets(edit rng: Rng) -> List<Vec2> { List.filled_by(60, _ => somewhere(edit rng, 125)) }
 
+pub fn soil(roots: [Limb], large_pockets: [Vec2], edit rng: Rng) -> List<Cell> {
+  var cells = List.filled(width * depth, Cell {})
+  for center in large_pockets { bury(edit cells, center, between(edit rng, 5, 10), 450) }
   for _ in 0..420 {
     bury(edit cells, somewhere(edit rng, 12), between(edit rng, 1.3, 2.6), 120)
   }
@@ -46,6 +46,10 @@ pub fn cell_under(at: Vec2) -> u32? {
   (column, row) = (try at.x.floor().to_int(), try at.y.floor().to_int())
   if not (1 <= column < width - 1 and 0 <= row < depth) { return none }
   lattice.cell_at(u32(column), u32(row))
+}
+
+pub fn center_of(place: u32) -> Vec2 {
+  vec2(F32(lattice.column_of(place)), F32(lattice.row_of(place))) + 0.5
 }
 
 pub fn nearest_cell(at: Vec2) -> u32 {

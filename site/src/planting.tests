@@ -5,7 +5,7 @@ test "each tree has plenty of root to trade with, all beneath it" {
   for k in 0..tree_count {
     tree = TreeId(k)
     var count = 0
-    for place, here in soil(wood.roots(tree, edit rng), edit rng) {
+    for place, here in soil(wood.roots(tree, edit rng), [], edit rng) {
       if not here.is_root() { continue }
       expect here.tree == tree
       expect (F32(lattice.column_of(u32(place))) - wood.foot_of(tree).x).abs() < 135

@@ -1,12 +1,12 @@
 // The orchard and the market beneath it.
 import random
 import shading { Vec2, direction, saturate }
+import ./mycelium
 import ./planting
 import ./rules/cell { TreeId, tree_count }
 import ./rules/fertilizer { pellet_grains }
 import ./rules/market { Market }
 import ./rules/sunlight
-import ./rules/tip { Tip }
 import ./wood { Limb }
 
 pub const tip_count = 100_000
@@ -31,9 +31,23 @@ pub fn World.new(seed: Int) -> World {
     crowns.append(wood.crown(TreeId(tree), edit rng))
   }
 
-  spores = List.filled(tip_count, Tip { at: 0 })
-  market = Market.new(planting.soil(roots, edit rng), spores, planting.crop(edit rng))
+  pockets = planting.pockets(edit rng)
+  var cells = planting.soil(roots, pockets, edit rng)
+  tips = mycelium.sow(edit cells, first_finds(pockets), tip_count, edit rng)
+  market = Market.new(cells, tips, planting.crop(edit rng))
   World { market, limbs: roots + crowns }
+}
+
+// Each tree's fungus has already found a few of the pockets near it.
+fn first_finds(pockets: [Vec2]) -> List<Vec2> {
+  var found = List<Vec2>()
+  for tree in 0..tree_count {
+    below = wood.foot_of(TreeId(tree)) + shading.vec2(0, 200)
+    nearest = pockets.sorted_by(pocket => (pocket - below).length())
+    found.extend([nearest[0], nearest[3], nearest[6], nearest[9]])
+  }
+
+  found
 }
 
 pub fn World.move_awnings(edit self, shaded: [Bool; tree_count], seconds: F32) {

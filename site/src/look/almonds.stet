@@ -3,10 +3,11 @@ import gpu
 import graphics { RenderPass }
 import random
 import shading { Quad, Rgb, Vec2, mix, rgb, saturate, sin, smoothstep, vec2 }
+import ../planting { center_of }
 import ../rules/almond { Almond, burial_age, landing_age, ripe }
 import ../rules/cell { tree_count }
 import ../wood { Limb }
-import ./lens { Lens, center_of, violet }
+import ./lens { Lens, violet }
 
 // Where one almond hangs. `number` is its position in the market's list.
 pub data Stalk { number: u32, at: Vec2 }

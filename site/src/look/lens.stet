@@ -1,7 +1,7 @@
 // What every shader needs to know about the frame, and the colors and shapes that they share.
 import shading { Camera2d, Rgb, Vec2, rgb, saturate, vec2 }
+import ../planting { center_of }
 import ../rules/cell { Cell }
-import ../rules/lattice
 
 pub const gold = rgb(1, 0.47, 0.035)
 pub const violet = rgb(0.3, 0.075, 1)
@@ -21,10 +21,6 @@ pub fn Lens.coverage(self, outside: F32) -> F32 { saturate(0.5 - outside / @pixe
 pub fn Lens.dot(self, offset: Vec2, radius: F32) -> F32 {
   drawn = max(radius, @pixel * 0.6)
   @coverage(offset.length() - drawn) * (radius / drawn).powi(2)
-}
-
-pub fn center_of(place: u32) -> Vec2 {
-  vec2(F32(lattice.column_of(place)), F32(lattice.row_of(place))) + 0.5
 }
 
 // The point that a cell's thread passes through.

@@ -2,9 +2,10 @@
 import gpu
 import graphics { RenderPass }
 import shading { Quad, Vec2, saturate, vec2, white }
+import ../planting { center_of }
 import ../rules/fertilizer { pellet_grains, settling_age }
 import ../rules/lump { Lump }
-import ./lens { Lens, center_of, violet }
+import ./lens { Lens, violet }
 
 fn place_of(pellet: Lump) -> Vec2 {
   center_of(pellet.bed) - vec2(0, 9 * (1 - saturate(F32(pellet.age) / settling_age).powi(2)))

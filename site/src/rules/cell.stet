@@ -61,6 +61,16 @@ fn loudness(amount: u32) -> u16 {
 // Past the top or the bottom of the soil, there's only a bare cell.
 pub inline fn at(cells: [Cell], place: u32) -> Cell { cells.get(Int(place)) else Cell {} }
 
+// The numbers of the cells that have a root in them.
+pub fn roots_of(cells: [Cell]) -> List<u32> {
+  var roots = List<u32>()
+  for place, here in cells {
+    if here.is_root() { roots.push(u32.wrap(place)) }
+  }
+
+  roots
+}
+
 // One of the listed cells, at random.
 pub inline fn any_root(roots: [u32], edit dice: Dice) -> u32 {
   roots.get(Int(dice.below(max(u32.wrap(roots.size), 1)))) else 0

@@ -43,17 +43,12 @@ spec fn Market.phosphorus(self) -> Int {
 spec fn Market.energy(self) -> Int { energy(@tips.items(), @cells.items()) }
 
 pub fn Market.new(cells: [Cell], tips: [Tip], almonds: [Almond]) -> Market {
-  var roots = List<u32>()
-  for place, here in cells {
-    if here.is_root() { roots.push(u32.wrap(place)) }
-  }
-
   Market {
     cells: gpu.Buffer.of(cells),
     tips: gpu.Buffer.of(tips),
     almonds: gpu.Buffer.of(almonds),
     pellets: gpu.Buffer.filled(fertilizer.most_pellets, Lump {}),
-    roots: gpu.Buffer.of(roots),
+    roots: gpu.Buffer.of(cell.roots_of(cells)),
     spare_cells: gpu.Buffer.of(cells),
     spare_tips: gpu.Buffer.of(tips),
     tickets: gpu.Buffer.filled(cells.size, u32(0)),

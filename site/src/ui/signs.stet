@@ -54,5 +54,7 @@ view Price(stalls: [Stall]) {
 // The line starts out level, and the history comes in from the right.
 fn chart_points(stalls: [Stall]) -> Text {
   missing = figures.history_length - stalls.size
-  List.filled_by(figures.history_length, x => "{x},{100 - stalls[max(x - missing, 0)].bid()}").join(" ")
+  List
+    .filled_by(figures.history_length, x => "{x},{100 - stalls[max(x - missing, 0)].bid()}")
+    .join(" ")
 }

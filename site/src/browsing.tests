@@ -1,0 +1,71 @@
+// What the page's tests share: opening the orchard, and looking at places in it.
+import shading { Vec2 }
+import test_tabs { BrowserTab, TestColor, css, open_blank_tab, wait }
+
+// In a window of this size, a cell starts out as one pixel, and the ground is 190 pixels down.
+pub fn open_orchard() -> BrowserTab {
+  tab = open_blank_tab()
+  tab.add_gpu()
+  tab.resize(1024, 600)
+  tab.set_frame_rate(10)
+  tab.visit("/")
+  wait(200ms)
+  tab
+}
+
+// Drawing is slow in a test, so this draws only the last frame.
+pub fn let_pass(tab: BrowserTab, time: Duration) {
+  tab.set_gpu_drawing(false)
+  wait(time)
+  tab.set_gpu_drawing(true)
+  wait(100ms)
+}
+
+pub fn color_at(tab: BrowserTab, x: F64, y: F64) -> TestColor {
+  tab.color_at(css("canvas"), x, y + 190)
+}
+
+pub fn color_of(tab: BrowserTab, at: Vec2) -> TestColor { color_at(tab, F64(at.x), F64(at.y)) }
+
+// How many of the pixels along a row pass a test.
+pub fn count_along(
+  tab: BrowserTab,
+  from: Int,
+  to: Int,
+  y: F64,
+  is_wanted: fn(TestColor) -> Bool,
+) -> Int {
+  var count = 0
+  for x in from..to {
+    if is_wanted(color_at(tab, F64(x), y)) { count += 1 }
+  }
+
+  count
+}
+
+// With one point, this is a tap.
+pub fn drag_through(tab: BrowserTab, points: [(F64, F64)]) {
+  for k, (x, y) in points {
+    tab.point_at(css("canvas"), x, y + 190)
+    if k == 0 { tab.pointer_down() }
+  }
+
+  tab.pointer_up()
+}
+
+pub fn brightness(color: TestColor) -> Int { Int(color.r) + color.g + color.b }
+
+pub fn is_violet(color: TestColor) -> Bool {
+  color.b > color.r > Int(color.g) + 15 and color.b > 90
+}
+
+pub fn is_gold(color: TestColor) -> Bool { color.r > 150 and color.r > color.g > Int(color.b) + 25 }
+
+pub fn is_blossom(color: TestColor) -> Bool {
+  color.r > 150 and color.r > Int(color.g) + 5 and color.b > 140
+}
+
+pub fn is_green(color: TestColor) -> Bool { color.g > color.r and color.g > Int(color.b) + 25 }
+pub fn is_brown(color: TestColor) -> Bool { color.r > 70 and color.r > Int(color.b) + 25 }
+pub fn is_clay(color: TestColor) -> Bool { color.r > 80 and color.r > Int(color.g) + 25 }
+pub fn is_thread(color: TestColor) -> Bool { color.b > 70 and color.g > Int(color.r) + 8 }
