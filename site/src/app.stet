@@ -58,6 +58,7 @@ task play {
     stage.fit(canvas)
     camera = stage.viewport.camera()
     lens = Lens { camera, pixel: camera.size.x / F32(max(canvas.width, 1)), time: F32(time) }
+    if figures.history.last() is some(census) { picture.tend_blossom(census, F32(ticks)) }
     picture.draw(canvas, world, lens, F32(ticks))
   }
 }

@@ -2,13 +2,14 @@
 import browser
 import gpu
 import graphics { Frame }
-import shading { Rgb, Vec2, exp, transparent }
-import ../rules/cell { Cell }
+import shading { Rgb, Vec2, exp, mix, transparent }
+import ../census { Census }
+import ../rules/cell { Cell, tree_count }
 import ../world { World }
 import ./almonds { Stalk }
 import ./awnings
 import ./contacts
-import ./foliage { Sprig }
+import ./foliage { Bloom, Sprig }
 import ./glow
 import ./grains { Grain }
 import ./lens { Lens }
@@ -28,6 +29,7 @@ pub type Picture {
   rings: gpu.Buffer<Ring>,
   strands: gpu.Buffer<Strand>,
   grains: gpu.Buffer<Grain>,
+  bloom: Bloom = [1; tree_count],
 }
 
 pub fn Picture.new(world: World) -> Picture {
@@ -42,6 +44,13 @@ pub fn Picture.new(world: World) -> Picture {
   }
 }
 
+// The blossom slowly follows each tree's fortunes.
+pub fn Picture.tend_blossom(edit self, census: Census, ticks: F32) {
+  for tree, edit open in @bloom {
+    open = mix(open, foliage.bloom_for(census.stalls[tree]), 1 - exp(-ticks / 200))
+  }
+}
+
 // `ticks` have passed since the last frame.
 pub fn Picture.draw(edit self, canvas: HTMLCanvasElement, world: World, lens: Lens, ticks: F32) {
   strand_count = threads.gather(edit @strands, world.market.cells, lens)
@@ -52,7 +61,7 @@ pub fn Picture.draw(edit self, canvas: HTMLCanvasElement, world: World, lens: Le
     pass.camera = lens.camera
     pass.fill(pixel => backdrop(pixel.position_2d(), world.market.cells.items(), lens))
     limbs.draw(edit pass, @limbs, lens)
-    foliage.draw(edit pass, @sprigs, lens)
+    foliage.draw(edit pass, @sprigs, @bloom, lens)
     threads.draw(edit pass, @strands, strand_count, lens)
     contacts.draw(edit pass, world.market.roots, world.market.cells, lens)
     grains.draw(edit pass, @grains, lens)
