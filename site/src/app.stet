@@ -57,7 +57,13 @@ task play {
     graphics.resize_to_display(canvas, most_pixels: 3_000_000)
     stage.fit(canvas)
     camera = stage.viewport.camera()
-    lens = Lens { camera, pixel: camera.size.x / F32(max(canvas.width, 1)), time: F32(time) }
+    lens = Lens {
+      camera,
+      pixel: camera.size.x / F32(max(canvas.width, 1)),
+      time: F32(time),
+      shows_prices: garden.shows_prices,
+    }
+
     if figures.history.last() is some(census) { picture.tend_blossom(census, F32(ticks)) }
     picture.draw(canvas, world, lens, F32(ticks))
   }

@@ -111,8 +111,18 @@ test "the GPU's world is the CPU's, and its threads, grains and worms are drawn 
   expect cords.count(at => count_along(tab, near(at) - 6, near(at) + 6, F64(at.y), is_violet) > 0)
     > 14
   expect cords.count(at => count_along(tab, near(at) - 6, near(at) + 6, F64(at.y), is_gold) > 0) > 8
+
+  // With prices showing, a thread that has heard of a high one is gold.
+  tab.click("Prices")
+  wait(100ms)
+  in_the_know = some_cells(
+    twin,
+    (here, at) => is_in_view(at) and here.demand.strength > 58_000 and here.thread.vigor > 9000,
+  )
+  expect in_the_know.count(at => is_gold(color_of(tab, middle + (at - middle) * scale))) > 17
 }
 
+fn is_in_view(at: Vec2) -> Bool { (at.x - 512).abs() < 145 and (at.y - 110).abs() < 80 }
 fn near(at: Vec2) -> Int { at.x.to_int_clamped(0, 1023) }
 
 test "tapping a tree unrolls its awning and darkens it, and its sign rolls the awning up" {

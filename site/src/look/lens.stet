@@ -6,8 +6,9 @@ import ../rules/cell { Cell }
 pub const gold = rgb(1, 0.47, 0.035)
 pub const violet = rgb(0.3, 0.075, 1)
 
-// `pixel` is the width of one pixel, in cells.
-pub data Lens { camera: Camera2d, pixel: F32, time: F32 }
+// `pixel` is the width of one pixel, in cells. With `shows_prices`, the threads are colored by
+// the news that they carry, and the grains are left out.
+pub data Lens { camera: Camera2d, pixel: F32, time: F32, shows_prices: Bool = false }
 
 pub fn Lens.shows(self, at: Vec2, margin: F32) -> Bool {
   from_middle = (at - @camera.top_left - @camera.size / 2).abs()

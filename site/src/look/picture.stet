@@ -64,7 +64,7 @@ pub fn Picture.draw(edit self, canvas: HTMLCanvasElement, world: World, lens: Le
     foliage.draw(edit pass, @sprigs, @bloom, lens)
     threads.draw(edit pass, @strands, strand_count, lens)
     contacts.draw(edit pass, world.market.roots, world.market.cells, lens)
-    grains.draw(edit pass, @grains, lens)
+    if not lens.shows_prices { grains.draw(edit pass, @grains, lens) }
     worms.draw(edit pass, @rings, world.market.almonds, lens)
     almonds.draw(edit pass, @stalks, world.market.almonds, lens)
     pellets.draw(edit pass, world.market.pellets, lens)

@@ -33,25 +33,39 @@ inline fn strand(cells: [Cell], number: u32, lens: Lens) -> Strand? {
   vigor = min(here.thread.vigor, cell.at(cells, other).thread.vigor)
   from = knot(cells, place)
   if vigor == 0 or not lens.shows(from, 4) { return none }
-  color = color_of(vigor, here.demand, lens.time)
+  color = if lens.shows_prices {
+    price_color(here.demand, lens.time)
+  } else {
+    color_of(vigor, here.demand, lens.time)
+  }
+
   Strand { from, to: knot(cells, other), radius: radius_of(vigor), color }
 }
 
 pub fn radius_of(vigor: u32) -> F32 { 0.1 + (F32(vigor) / 400_000).sqrt() }
 
-// A starving thread browns and fades. A healthy one is pale blue, and ripples as news of prices
-// runs out along it from the roots.
+// Ripples run out along the threads from the roots, as the news of their prices does.
+fn ripple(demand: News, time: F32) -> F32 {
+  if demand.strength == 0 { 0 } else { fract(F32(demand.strength) / -7000 - time * 0.3).powi(6) }
+}
+
+// A healthy thread is pale blue, and a starving one browns and fades.
 fn color_of(vigor: u32, demand: News, time: F32) -> Rgb {
   thickness = saturate(ln(1 + F32(vigor) / 2500) / 5)
-  ripple = if demand.strength == 0 {
-    0
-  } else {
-    fract(F32(demand.strength) / -7000 - time * 0.3).powi(6)
-  }
-
-  healthy =
-    rgb(0.075, 0.15, 0.2).mix(rgb(0.3, 0.4, 0.46), thickness) + rgb(0.16, 0.34, 0.36) * ripple
+  healthy = rgb(0.075, 0.15, 0.2).mix(rgb(0.3, 0.4, 0.46), thickness)
+    + rgb(0.16, 0.34, 0.36) * ripple(demand, time)
   rgb(0.09, 0.035, 0.015).mix(healthy, smoothstep(100, 800, F32(vigor)))
+}
+
+// The better the price that a thread has heard of, the warmer it is. One that has heard of none is
+// red.
+fn price_color(demand: News, time: F32) -> Rgb {
+  if demand.strength == 0 { return rgb(0.7, 0.02, 0.03) }
+  strength = F32(demand.strength)
+  heat = rgb(0.03, 0.05, 0.6)
+    .mix(rgb(0.02, 0.5, 0.4), smoothstep(36_000, 49_000, strength))
+    .mix(rgb(1.5, 0.9, 0.1), smoothstep(50_000, 60_000, strength))
+  heat * (0.7 + ripple(demand, time) * 1.2)
 }
 
 pub fn draw(edit pass: RenderPass, strands: gpu.Buffer<Strand>, count: gpu.Value<u32>, lens: Lens) {

@@ -17,6 +17,7 @@ pub var tool = Tool.fertilizer
 var stroke: Stroke? = none
 pub var shaded = [false; tree_count]
 pub var pace = Pace.normal
+pub var shows_prices = false
 
 pub fn choose(chosen: Tool) { @tool = chosen }
 
@@ -32,6 +33,8 @@ pub fn take_stroke() -> Stroke? {
   if not made.is_over { @stroke = Stroke { from: made.to, to: made.to } }
   made
 }
+
+pub fn toggle_prices() { @shows_prices = not @shows_prices }
 
 pub fn toggle_shade(tree: TreeId) { @shaded[Int(tree)] = not @shaded[Int(tree)] }
 

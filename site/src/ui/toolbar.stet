@@ -9,6 +9,12 @@ pub view Toolbar() {
     <ToolButton tool={:hand} label="Move" icon={icons.hand}/>
     <hr/>
     <Toggle
+      label="Prices"
+      icon={icons.radio}
+      is_on={garden.shows_prices}
+      on.press={garden.toggle_prices()}
+    />
+    <Toggle
       label="Pause"
       icon={icons.pause}
       is_on={garden.pace == :paused}
