@@ -25,6 +25,7 @@ canvas { position: fixed; inset: 0; width: 100%; height: 100%; touch-action: non
   height: auto;
   padding: 0.2rem 0.55rem 0.25rem;
   translate: 0 -100%;
+  transform-origin: bottom left;
   pointer-events: auto;
   font-size: 0.8rem;
   line-height: 1.3;
@@ -45,6 +46,8 @@ canvas.with-hand { cursor: grab; }
 
 .gold { color: #ffc65c; }
 .violet { color: #bf9bff; }
+.blue { color: #7fa6ff; }
+.red { color: #ff7b72; }
 
 .sign small { color: inherit; font-size: 0.75rem; font-weight: 400; font-variant-numeric: tabular-nums; }
 .sign .chart { width: 100%; height: 12px; overflow: visible; fill: none; stroke: #ffc65c; }
@@ -63,7 +66,26 @@ canvas.with-hand { cursor: grab; }
 .fungus { --tint: #7fc3d6; }
 .trees { --tint: #f3b4c4; }
 
+.caption {
+  position: fixed;
+  inset: auto 26rem 0.9rem 25rem;
+  text-align: center;
+  color: #d9cfbf;
+  text-shadow: 0 0 4px black, 0 0 8px black;
+  pointer-events: none;
+}
+.caption p { margin: 0; }
+
+.about { width: 34rem; }
+.about h2 { font: 400 1.4rem var(--font-heading); }
+.about p { color: inherit; }
+
+@media (max-width: 1180px) {
+  .caption { inset: auto 0.75rem 5rem 25rem; text-align: right; }
+}
+
 @media (max-width: 860px) {
+  .caption { inset: auto 0.5rem 4.8rem; text-align: center; font-size: 0.85rem; }
   .ledger { inset: 0.5rem 0.5rem auto; width: auto; max-width: 23.5rem; padding: 0.35rem 0.7rem; }
   .ledger h1 { font-size: 1rem; }
   .toolbar { inset: auto 0.5rem 0.5rem; justify-content: space-around; gap: 0; }

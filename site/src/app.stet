@@ -2,18 +2,22 @@
 import browser
 import gpu
 import graphics
+import widgets/shortcuts
 import ./look/lens { Lens }
 import ./look/picture { Picture }
+import ./ui/about { About }
+import ./ui/commands
 import ./ui/figures { Ledger }
 import ./ui/garden
 import ./ui/signs { Signs }
 import ./ui/stage { Stage }
-import ./ui/toolbar { Toolbar }
+import ./ui/toolbar { Caption, Toolbar }
 import ./world { World, ticks_per_second }
 
 const census_seconds = 0.5
 
 var has_gpu: Bool? = none
+var listener = shortcuts.Listener()
 
 // A browser may take its GPU away, as after a long sleep, and then have none for a while.
 task find_gpu {
@@ -21,6 +25,7 @@ task find_gpu {
     @has_gpu = await gpu.start()
     if @has_gpu == true {
       await gpu.lost()
+      figures.forget()
       @has_gpu = none
     }
 
@@ -30,8 +35,9 @@ task find_gpu {
 
 task play {
   run while @has_gpu == true and stage.screen is some(canvas)
+  restart on garden.season
 
-  var world = World.new(1)
+  var world = World.new(garden.season)
   var picture = Picture.new(world)
   var last_frame = await Window.next_frame(), time = 0.0, ticks_due = 0.0, next_census = 0.0
   figures.forget()
@@ -85,13 +91,23 @@ fn do_the_gardening(edit world: World, seconds: F64) {
   }
 }
 
+fn press_key(event: KeyEvent) {
+  if @listener.press(event, commands.all_shortcuts()) is some(command) {
+    commands.run(command)
+  } else {
+    stage.move_by_key(event)
+  }
+}
+
 view Page() {
-  <main class="dark">
+  <main class="dark" on.keydown={press_key(event)}>
     <Stage/>
     if @has_gpu == true {
       <Signs/>
       <Ledger/>
+      <Caption/>
       <Toolbar/>
+      if commands.shows_about { <About/> }
     } else if @has_gpu == false {
       <p class="notice">"This page needs WebGPU."</p>
     }

@@ -166,6 +166,44 @@ test "fertilizer and the spade each leave their mark where they're used" {
     == ["{(stock + 15_000).with_commas()} grains of phosphorus, 15,000 from you"]
 }
 
+test "the keys work, a new orchard can be planted, and the page outlives its GPU" {
+  set_time_limit(20m)
+  tab = open_orchard(is_drawn: false)
+  expect tab.texts(css(".caption p"))[1]
+    == "Tap a tree to shade it. Drag in the soil to fertilize it."
+  for key in ["s", "c", "3"] { tab.press(key) }
+  expect tab.texts(css(".toolbar [aria-pressed=true]")) == ["Cut", "Pause"]
+  expect tab.texts(css(".sign[aria-pressed=true] strong")) == ["Sonora"]
+  expect tab.texts(css(".caption p"))[1] == "Tap a tree to shade it. Drag across a cord to cut it."
+
+  tab.press("+")
+  expect tab.bounding_box("Shade Marcona").x < 390
+
+  tab.click("About")
+  tab.click("Plant a new orchard")
+  wait(300ms)
+  second_orchard = ledger_of(World.new(2))
+  expect tab.texts(css(".ledger dd")) == second_orchard
+  expect tab.count(css(".sign[aria-pressed=true], dialog")) == 0
+
+  tab.lose_gpu()
+  wait(3s)
+  expect tab.is_visible("This page needs WebGPU.")
+  wait(5s)
+  expect tab.texts(css(".ledger dd")) == second_orchard
+}
+
+test "on a phone, the panels fit and don't overlap" {
+  set_time_limit(20m)
+  tab = open_orchard(is_drawn: false)
+  tab.resize(360, 740)
+  wait(100ms)
+  (ledger, sign) = (tab.bounding_box(css(".ledger")), tab.bounding_box("Shade Marcona"))
+  (caption, last_button) = (tab.bounding_box(css(".caption")), tab.bounding_box("About"))
+  expect ledger.x + ledger.width <= 360 and ledger.y + ledger.height < sign.y
+  expect last_button.x + last_button.width <= 360 and caption.y + caption.height < last_button.y
+}
+
 test "a browser with no GPU is told why there's nothing to see" {
   expect open_tab("/").is_visible("This page needs WebGPU.")
 }

@@ -3,11 +3,12 @@ import shading { Vec2 }
 import test_tabs { BrowserTab, TestColor, css, open_blank_tab, wait }
 
 // In a window of this size, a cell starts out as one pixel, and the ground is 190 pixels down.
-pub fn open_orchard() -> BrowserTab {
+pub fn open_orchard(is_drawn: Bool = true) -> BrowserTab {
   tab = open_blank_tab()
   tab.add_gpu()
   tab.resize(1024, 600)
   tab.set_frame_rate(10)
+  tab.set_gpu_drawing(is_drawn)
   tab.visit("/")
   wait(200ms)
   tab

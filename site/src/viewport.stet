@@ -21,7 +21,7 @@ pub fn Viewport.resize(edit self, window_width: F64, window_height: F64) {
   @reset()
 }
 
-pub fn Viewport.reset(edit self) {
+fn Viewport.reset(edit self) {
   scale = max(@widest_scale(), @height / 760.0)
 
   // A narrow window starts at the second tree, and not at the gap that's in the middle.
@@ -30,6 +30,9 @@ pub fn Viewport.reset(edit self) {
 }
 
 fn Viewport.widest_scale(self) -> F64 { max(@width, 1.0) / lattice.width }
+
+pub fn Viewport.size(self) -> (F64, F64) { (@width, @height) }
+pub fn Viewport.scale(self) -> F64 { @placement.scale }
 
 pub fn Viewport.follow(edit self, motion: Motion) {
   @placement.follow(motion, min_scale: @widest_scale(), max_scale: closest_scale)

@@ -19,3 +19,10 @@ test "only the pellets that land in the soil are counted" {
   expect world.added == 7500
   expect world.market.pellets.items().sum(pellet => Int(pellet.phosphorus)) == 7500
 }
+
+test "every season's orchard starts with all of its tips on living threads" {
+  world = World.new(each(1..=8))
+  cells = world.market.cells.items()
+  expect world.market.tips.size == 100_000
+  expect world.market.tips.items().all(tip => cells[Int(tip.at)].thread.is_alive())
+}

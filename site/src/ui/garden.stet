@@ -19,6 +19,9 @@ pub var shaded = [false; tree_count]
 pub var pace = Pace.normal
 pub var shows_prices = false
 
+// Each season has an orchard of its own.
+pub var season = 1
+
 pub fn choose(chosen: Tool) { @tool = chosen }
 
 pub fn drag_tool(from: Vec2, to: Vec2) { @stroke = Stroke { from: @stroke?.from else from, to } }
@@ -33,6 +36,8 @@ pub fn take_stroke() -> Stroke? {
   if not made.is_over { @stroke = Stroke { from: made.to, to: made.to } }
   made
 }
+
+pub fn replant() { (@season, @shaded) = (@season + 1, [false; tree_count]) }
 
 pub fn toggle_prices() { @shows_prices = not @shows_prices }
 

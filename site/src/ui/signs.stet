@@ -19,12 +19,16 @@ pub view Signs() {
 
 view Sign(tree: TreeId) {
   live corner = stage.viewport.window_point(wood.foot_of(tree) + vec2(12, -6))
+
+  // Far out, the signs shrink so that they don't overlap.
+  live size = min(stage.viewport.scale() * 1.4, 1.0)
   live is_shaded = garden.shaded[Int(tree)]
 
   <button
     class="sign"
     style.left="{@corner.0}px"
     style.top="{@corner.1}px"
+    style.scale="{@size}"
     aria-label="Shade {names[Int(tree)]}"
     aria-pressed={@is_shaded}
     on.click={garden.toggle_shade(tree)}

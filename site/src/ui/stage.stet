@@ -14,7 +14,13 @@ pub fn fit(canvas: HTMLCanvasElement) {
   @viewport.resize(F64(canvas.client_width), F64(canvas.client_height))
 }
 
-pub fn move_view(motion: Motion) { @viewport.follow(motion) }
+fn move_view(motion: Motion) { @viewport.follow(motion) }
+
+// The arrows pan, and + and - zoom.
+pub fn move_by_key(event: KeyEvent) {
+  (width, height) = @viewport.size()
+  if gestures.key(event, width, height) is some(motion) { move_view(motion) }
+}
 
 // A drag that starts in the soil uses the tool. Any other moves the view, and so do two fingers.
 fn press(event: PointerEvent) {

@@ -1,40 +1,50 @@
-// The buttons along the bottom of the window.
+// The buttons along the bottom of the window, and the caption that explains the picture.
 import icons { Drawing, Icon }
-import ./garden { Tool }
+import ./commands { Command }
+import ./garden
 
 pub view Toolbar() {
-  <div class="toolbar panel" role="toolbar" aria-label="The gardener's tools">
-    <ToolButton tool={:fertilizer} label="Fertilize" icon={icons.sparkles}/>
-    <ToolButton tool={:spade} label="Cut" icon={icons.shovel}/>
-    <ToolButton tool={:hand} label="Move" icon={icons.hand}/>
+  <div class="toolbar panel" role="group" aria-label="The gardener's tools">
+    <Button command={:fertilize} icon={icons.sparkles} is_on={garden.tool == :fertilizer}/>
+    <Button command={:cut} icon={icons.shovel} is_on={garden.tool == :spade}/>
+    <Button command={:move} icon={icons.hand} is_on={garden.tool == :hand}/>
     <hr/>
-    <Toggle
-      label="Prices"
-      icon={icons.radio}
-      is_on={garden.shows_prices}
-      on.press={garden.toggle_prices()}
-    />
-    <Toggle
-      label="Pause"
-      icon={icons.pause}
-      is_on={garden.pace == :paused}
-      on.press={garden.toggle_pace(:paused)}
-    />
-    <Toggle
-      label="Hurry"
-      icon={icons.fast_forward}
-      is_on={garden.pace == :fast}
-      on.press={garden.toggle_pace(:fast)}
-    />
+    <Button command={:prices} icon={icons.radio} is_on={garden.shows_prices}/>
+    <Button command={:pause} icon={icons.pause} is_on={garden.pace == :paused}/>
+    <Button command={:hurry} icon={icons.fast_forward} is_on={garden.pace == :fast}/>
+    <Button command={:about} icon={icons.info} is_on={none}/>
   </div>
 }
 
-view ToolButton(tool: Tool, label: Str, icon: Drawing) {
-  <Toggle label={label} icon={icon} is_on={garden.tool == tool} on.press={garden.choose(tool)}/>
+view Button(command: Command, icon: Drawing, is_on: Bool?) {
+  <button class="ghost" aria-pressed={is_on} on.click={commands.run(command)}>
+    <Icon name={icon}/><span>{command.label}</span>
+  </button>
 }
 
-view Toggle(label: Str, icon: Drawing, is_on: Bool, on.press) {
-  <button class="ghost" aria-pressed={is_on} on.click={on.press()}>
-    <Icon name={icon}/><span>{label}</span>
-  </button>
+pub view Caption() {
+  <div class="caption">
+    if garden.shows_prices {
+      <p>
+        <b class="gold">"Gold"</b> " threads know of a good price, "
+        <b class="blue">"blue"</b> " of a poor one, and "
+        <b class="red">"red"</b> " of none."
+      </p>
+    } else {
+      <p>
+        "Tips trade "
+        <b class="violet">"phosphorus"</b>
+        " to the roots for "
+        <b class="gold">"sugar"</b> "."
+      </p>
+    }
+
+    <p>"Tap a tree to shade it. " {advice(garden.tool)}</p>
+  </div>
+}
+
+table advice(tool: garden.Tool) -> Str {
+  :fertilizer => "Drag in the soil to fertilize it."
+  :spade      => "Drag across a cord to cut it."
+  :hand       => "Drag to look around, and scroll to zoom."
 }

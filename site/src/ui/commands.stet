@@ -1,0 +1,39 @@
+// Everything that a button or a key can do.
+import widgets/shortcuts
+import ./garden
+
+pub table Command | label: Str      | keys: Str {
+  fertilize       | "Fertilize"     | "f"
+  cut             | "Cut"           | "c"
+  move            | "Move"          | "m"
+  prices          | "Prices"        | "p"
+  pause           | "Pause"         | "s"
+  hurry           | "Hurry"         | "h"
+  about           | "About"         | "?"
+  shade_first     | "Shade Carmel"  | "1"
+  shade_second    | "Shade Marcona" | "2"
+  shade_third     | "Shade Sonora"  | "3"
+  shade_fourth    | "Shade Mission" | "4"
+}
+
+pub var shows_about = false
+
+pub fn all_shortcuts() -> List<shortcuts.Command<Command>> {
+  Command.all.map(id => shortcuts.Command { id, label: id.label, keys: id.keys })
+}
+
+pub fn run(command: Command) {
+  match command {
+    :fertilize => garden.choose(:fertilizer)
+    :cut => garden.choose(:spade)
+    :move => garden.choose(:hand)
+    :prices => garden.toggle_prices()
+    :pause => garden.toggle_pace(:paused)
+    :hurry => garden.toggle_pace(:fast)
+    :about => @shows_about = not @shows_about
+    :shade_first => garden.toggle_shade(0)
+    :shade_second => garden.toggle_shade(1)
+    :shade_third => garden.toggle_shade(2)
+    :shade_fourth => garden.toggle_shade(3)
+  }
+}
