@@ -1,7 +1,7 @@
 // What the trees want phosphorus for. An almond fills from its tree's roots and falls, and then a
 // worm drags it under, where it rots into a new pocket for the fungus to find.
 import gpu
-import ./cell { Cell, TreeId, buried, only_phosphorus_differs, tree_count }
+import ./cell { Cell, TreeId, buried, only_purses_differ, tree_count }
 import ./dice { Dice }
 import ./lattice
 import ./lump { Lump }
@@ -32,7 +32,7 @@ pub fn tree_of(number: Size) -> TreeId { u8(number / per_tree % tree_count) }
 // `roots` lists the cells that have a root in them.
 pub fn tend(edit almonds: [Almond], edit cells: [Cell], roots: [u32], light: Light, tick: u32) {
   claim in_almonds(almonds) + buried(cells) == in_almonds(old almonds) + buried(old cells)
-  claim only_phosphorus_differs(cells, old cells)
+  claim only_purses_differ(cells, old cells)
 
   (almond_count, cell_count) = (almonds.size, cells.size)
   gpu.each_index(1, k => {
@@ -54,12 +54,12 @@ inline fn tend_in_order(
   tick: u32,
 ) {
   claim in_almonds(almonds) + buried(cells) == in_almonds(old almonds) + buried(old cells)
-  claim only_phosphorus_differs(cells, old cells)
+  claim only_purses_differ(cells, old cells)
 
   var dice = Dice.new(tick, 0)
   for _ in 0..roots_per_tick {
     invariant in_almonds(almonds) + buried(cells) == in_almonds(old almonds) + buried(old cells)
-    invariant only_phosphorus_differs(cells, old cells)
+    invariant only_purses_differ(cells, old cells)
 
     place = Int(cell.any_root(roots, edit dice))
     tree = cells.get(place)?.tree else continue
@@ -72,29 +72,33 @@ inline fn tend_in_order(
   rows = u32.wrap(cells.size / lattice.width)
   for number in 0..almonds.size {
     invariant in_almonds(almonds) + buried(cells) == in_almonds(old almonds) + buried(old cells)
-    invariant only_phosphorus_differs(cells, old cells)
+    invariant only_purses_differ(cells, old cells)
 
     almonds[number].age(edit cells, tree_of(number), rows, edit dice)
   }
 }
 
-// In the sun, an almond draws half of a root's phosphorus. In the shade the sap runs the other way,
-// and the root has the crop's phosphorus to sell.
+// In the sun, an almond draws half of a root's phosphorus, and burns a grain of its sugar for each.
+// In the shade the sap runs the other way, and the root has the crop's phosphorus to sell.
 fn share_sap(edit almond: Almond, edit root: Cell, brightness: u8) {
+  claim almond.lump.phosphorus - old almond.lump.phosphorus
+    <= old root.purse.sugar - root.purse.sugar
+
   if almond.has_fallen or almond.lump.phosphorus >= ripe { return }
   if brightness < gloom {
     almond.lump.give(edit root, 40 - u32(min(root.purse.phosphorus, 40)))
     return
   }
 
-  grains = root.purse.phosphorus - root.purse.phosphorus / 2
+  grains = min(root.purse.phosphorus - root.purse.phosphorus / 2, root.purse.sugar)
+  root.purse.sugar -= grains
   root.purse.phosphorus -= grains
   almond.lump.phosphorus += grains
 }
 
 inline fn Almond.age(edit self, edit cells: [Cell], tree: TreeId, rows: u32, edit dice: Dice) {
   claim @lump.phosphorus + buried(cells) == old @lump.phosphorus + buried(old cells)
-  claim only_phosphorus_differs(cells, old cells)
+  claim only_purses_differ(cells, old cells)
 
   if not @has_fallen {
     if @lump.phosphorus < ripe { return }

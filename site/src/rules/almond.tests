@@ -5,7 +5,7 @@ const root = lattice.cell_at(300, 2)
 // One cell of the second tree's root, and a crop of empty almonds.
 fn grove(phosphorus: u16) -> (List<Almond>, List<Cell>) {
   var cells = List.filled(lattice.width * 80, Cell {})
-  cells[Int(root)] = Cell { tree: TreeId(1), purse: Purse { phosphorus } }
+  cells[Int(root)] = Cell { tree: TreeId(1), purse: Purse { sugar: 600, phosphorus } }
   (List.filled(per_tree * tree_count, Almond { lump: Lump {} }), cells)
 }
 
@@ -16,7 +16,13 @@ fn crop(almonds: [Almond], tree: Int) -> Int {
 test "in the sun, a root's phosphorus goes to its own tree's almonds" {
   var (almonds, cells) = grove(500)
   tend(edit almonds, edit cells, [root], sunlight.full_sun, 0)
-  expect crop(almonds, 1) == 500 and cells[Int(root)].purse.phosphorus == 0
+  expect crop(almonds, 1) == 500 and cells[Int(root)].purse == Purse { sugar: 100 }
+}
+
+test "an almond stops growing when the sugar runs out" {
+  var (almonds, cells) = grove(900)
+  tend(edit almonds, edit cells, [root], sunlight.full_sun, 0)
+  expect crop(almonds, 1) == 600
 }
 
 test "in the shade, it comes back to the root" {

@@ -79,9 +79,9 @@ pub inline fn any_root(roots: [u32], edit dice: Dice) -> u32 {
 // All of the phosphorus in the soil and the roots.
 pub spec fn buried(cells: [Cell]) -> Int { cells.sum(here => Int(here.purse.phosphorus)) }
 
-// Whether two states of the soil are the same but for where its phosphorus is.
-pub spec fn only_phosphorus_differs(cells: [Cell], before: [Cell]) -> Bool {
+// Whether two states of the soil are the same but for their purses, none of which has gained sugar.
+pub spec fn only_purses_differ(cells: [Cell], before: [Cell]) -> Bool {
   cells.size == before.size and every k, was in before {
-    cells[k] == Cell { ..was, purse: Purse { ..was.purse, phosphorus: cells[k].purse.phosphorus } }
+    cells[k] == Cell { ..was, purse: cells[k].purse } and cells[k].purse.sugar <= was.purse.sugar
   }
 }

@@ -1,6 +1,6 @@
 // The gardener's pellets, which are the only way for new phosphorus to enter the world.
 import gpu
-import ./cell { Cell, buried, only_phosphorus_differs }
+import ./cell { Cell, buried, only_purses_differ }
 import ./dice { Dice }
 import ./lump { Lump }
 
@@ -18,7 +18,7 @@ pub spec fn in_pellets(pellets: [Lump]) -> Int { pellets.sum(pellet => Int(pelle
 // One tick for all of the pellets. There are few, so one of the GPU's threads sees to them all.
 pub fn dissolve(edit pellets: [Lump], edit cells: [Cell], tick: u32) {
   claim in_pellets(pellets) + buried(cells) == in_pellets(old pellets) + buried(old cells)
-  claim only_phosphorus_differs(cells, old cells)
+  claim only_purses_differ(cells, old cells)
 
   (pellet_count, cell_count) = (pellets.size, cells.size)
   gpu.each_index(1, k => {
@@ -28,12 +28,12 @@ pub fn dissolve(edit pellets: [Lump], edit cells: [Cell], tick: u32) {
 
 inline fn dissolve_in_order(edit pellets: [Lump], edit cells: [Cell], tick: u32) {
   claim in_pellets(pellets) + buried(cells) == in_pellets(old pellets) + buried(old cells)
-  claim only_phosphorus_differs(cells, old cells)
+  claim only_purses_differ(cells, old cells)
 
   var dice = Dice.new(tick, 1)
   for k in 0..pellets.size {
     invariant in_pellets(pellets) + buried(cells) == in_pellets(old pellets) + buried(old cells)
-    invariant only_phosphorus_differs(cells, old cells)
+    invariant only_purses_differ(cells, old cells)
 
     if pellets[k].phosphorus == 0 { continue }
     pellets[k].age +%= 1

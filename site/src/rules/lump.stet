@@ -1,5 +1,5 @@
 // A lump of phosphorus that dissolves into the soil: a fallen almond, or a pellet of fertilizer.
-import ./cell { Cell, buried, only_phosphorus_differs }
+import ./cell { Cell, buried, only_purses_differ }
 import ./dice { Dice }
 import ./lattice
 import ./trade { most_grains }
@@ -16,7 +16,7 @@ pub inline fn Lump.dissolve(
   edit dice: Dice,
 ) {
   claim @phosphorus + buried(cells) == old @phosphorus + buried(old cells)
-  claim only_phosphorus_differs(cells, old cells)
+  claim only_purses_differ(cells, old cells)
 
   across = scatter(radius, edit dice)
   place = @bed +% across +% scatter(radius * 2 / 3, edit dice) *% lattice.width

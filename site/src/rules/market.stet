@@ -2,7 +2,7 @@
 // change it through the methods here, so its rules hold whatever they do.
 import gpu
 import ./almond { Almond, in_almonds }
-import ./cell { Cell, only_phosphorus_differs }
+import ./cell { Cell, only_purses_differ }
 import ./fertilizer { in_pellets, pellet_grains }
 import ./ledger { energy, phosphorus, sunshine }
 import ./lump { Lump }
@@ -94,7 +94,7 @@ pub fn Market.step(edit self, light: Light) {
 }
 
 fn Market.move_lumps(edit self, light: Light) {
-  claim only_phosphorus_differs(@cells.items(), (old self).cells.items())
+  claim only_purses_differ(@cells.items(), (old self).cells.items())
 
   @cells.edit_items((edit cells) => {
     @almonds.edit_items(

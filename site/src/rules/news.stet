@@ -24,6 +24,8 @@ pub inline fn listen(edit here: Cell, place: u32, before: [Cell]) {
   claim knows_honestly(here, place, before)
   claim here.purse == old here.purse and here.tree == old here.tree
   claim here.thread.vigor == old here.thread.vigor
+  claim here.thread.stem is none or here.thread.stem == old here.thread.stem
+  claim here.thread.graft is none or here.thread.graft == old here.thread.graft
 
   if not here.thread.is_alive() {
     here = Cell { purse: here.purse, tree: here.tree, trench: here.trench }

@@ -18,6 +18,8 @@ pub data Thread {
 
 pub fn Thread.is_alive(self) -> Bool { @vigor > 0 }
 
+pub fn Thread.can_thicken(self) -> Bool { @vigor <= most_vigor }
+
 // Whether this is connected to `other`, which is its neighbor in that direction. Threads that only
 // lie side by side aren't.
 pub fn Thread.is_joined(self, other: Thread, way: Way) -> Bool {
@@ -31,7 +33,7 @@ pub fn Thread.feed(edit self, edit sugar: u16, grains: u16) {
   claim sugar <= old sugar
   claim @vigor - old @vigor == (old sugar - sugar) * vigor_per_grain
 
-  if grains > sugar or @vigor > most_vigor { return }
+  if grains > sugar or not @can_thicken() { return }
   sugar -= grains
   @vigor += u32(grains) * vigor_per_grain
 }

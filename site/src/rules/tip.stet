@@ -54,6 +54,11 @@ pub fn meet(edit tip: Tip, edit here: Cell, crowd: u32, edit dice: Dice) -> igno
   claim tip_energy(tip) + cell_energy(here) == tip_energy(old tip) + cell_energy(old here)
   claim here.tree == old here.tree
 
+  // Each new connection is paid for in full.
+  claim if here.thread.stem != old here.thread.stem or here.thread.graft != old here.thread.graft {
+    here.thread.vigor == old here.thread.vigor + growth_cost * vigor_per_grain
+  }
+
   // Neither a root nor a tip is ever the worse for their dealings with each other.
   claim if here.is_root() and old tip.errand != :spore {
     on_growth = (here.thread.vigor - old here.thread.vigor) / vigor_per_grain
@@ -89,7 +94,8 @@ fn stir(edit tip: Tip, edit here: Cell, edit dice: Dice) -> Bool {
 
 // Lays a new thread in a bare cell, or grafts onto the one that's there.
 fn grow(edit tip: Tip, edit here: Cell, stride: Stride) -> Bool {
-  is_full = here.thread.is_alive() and here.thread.graft is not none
+  is_full =
+    here.thread.is_alive() and (here.thread.graft is not none or not here.thread.can_thicken())
   if tip.purse.sugar < growth_cost or is_full or here.trench > 0 { return false }
 
   back = lattice.opposite(stride.way)
