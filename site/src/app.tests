@@ -193,6 +193,19 @@ test "the keys work, a new orchard can be planted, and the page outlives its GPU
   expect tab.texts(css(".ledger dd")) == second_orchard
 }
 
+test "a shaded tree's sign turns from a bid to an ask" {
+  set_time_limit(20m)
+  tab = open_orchard(is_drawn: false)
+  tab.click("Shade Sonora")
+  tab.click("Pause")
+  wait(1s)
+  tab.click("Hurry")
+  wait(2s)
+  signs = tab.texts(css(".sign small"))
+  expect signs[2] == "asks 1 sugar"
+  expect signs.count(sign => sign.starts_with("bids ")) == 3
+}
+
 test "on a phone, the panels fit and don't overlap" {
   set_time_limit(20m)
   tab = open_orchard(is_drawn: false)
