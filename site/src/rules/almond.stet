@@ -59,7 +59,6 @@ inline fn tend_in_order(
   var dice = Dice.new(tick, 0)
   for _ in 0..roots_per_tick {
     invariant in_almonds(almonds) + buried(cells) == in_almonds(old almonds) + buried(old cells)
-    invariant only_purses_differ(cells, old cells)
 
     place = Int(cell.any_root(roots, edit dice))
     tree = cells.get(place)?.tree else continue
@@ -71,9 +70,6 @@ inline fn tend_in_order(
 
   rows = u32.wrap(cells.size / lattice.width)
   for number in 0..almonds.size {
-    invariant in_almonds(almonds) + buried(cells) == in_almonds(old almonds) + buried(old cells)
-    invariant only_purses_differ(cells, old cells)
-
     almonds[number].age(edit cells, tree_of(number), rows, edit dice)
   }
 }

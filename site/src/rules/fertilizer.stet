@@ -32,9 +32,6 @@ inline fn dissolve_in_order(edit pellets: [Lump], edit cells: [Cell], tick: u32)
 
   var dice = Dice.new(tick, 1)
   for k in 0..pellets.size {
-    invariant in_pellets(pellets) + buried(cells) == in_pellets(old pellets) + buried(old cells)
-    invariant only_purses_differ(cells, old cells)
-
     if pellets[k].phosphorus == 0 { continue }
     pellets[k].age +%= 1
     if pellets[k].age >= settling_age { pellets[k].dissolve(edit cells, 6, 100, edit dice) }

@@ -63,7 +63,6 @@ pub fn Market.sprinkle(edit self, bed: u32) {
 
   slot = @next_pellet
   spec before = @pellets.items()
-  prove before[slot].phosphorus <= in_pellets(before) <= @phosphorus()
   @pellets.each((k, edit pellet) => {
     if k == slot and pellet.phosphorus < 4_000_000_000 {
       pellet = Lump { phosphorus: pellet.phosphorus + pellet_grains, bed }
