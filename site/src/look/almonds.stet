@@ -34,7 +34,7 @@ pub fn Stalk.journey(self, fruit: Almond, age: F32) -> Vec2 {
   t = (age - landing_age) / (burial_age - landing_age)
   winding = sin(t * 9 + F32(@number)) * 15 + sin(t * 55) * 2.2
   vec2(
-    mix(start.x, grave.x, smoothstep(0, 1, t)) + winding * saturate(sin(t * 3.1416) * 3),
+    mix(start.x, grave.x, smoothstep(0, 1, t)) + winding * saturate(sin(t * 3.1416).abs() * 3),
     mix(start.y, grave.y, t),
   )
 }

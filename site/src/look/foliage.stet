@@ -60,7 +60,7 @@ pub type Bloom = [F32; tree_count]
 // A tree needs both light and phosphorus. One that's shaded bids nothing, and one that's starved of
 // phosphorus bids very high.
 pub fn bloom_for(stall: Stall) -> F32 {
-  if stall.bid() == 0 { 0.3 } else { mix(1, 0.12, smoothstep(66, 95, F32(stall.bid()))) }
+  if stall.bid() == 0 { 0.3 } else { mix(1, 0.12, smoothstep(72, 97, F32(stall.bid()))) }
 }
 
 pub fn draw(edit pass: RenderPass, all: gpu.Buffer<Sprig>, bloom: Bloom, lens: Lens) {

@@ -7,7 +7,7 @@ import ./lump { Lump }
 pub const pellet_grains = 1500
 
 // The pellets take turns at this many places in a list. Each is long gone before its next turn,
-// unless the soil can't hold any more, and then what's left of it joins the new one.
+// unless time has stopped or the soil is full, and then what's left of it joins the new one.
 pub const most_pellets = 128
 
 // The age, in ticks, at which a pellet starts to dissolve.
