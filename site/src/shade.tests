@@ -1,7 +1,7 @@
 // What comes of shading a tree, in whole orchards. Each of these takes a few minutes.
-import ./rules/almond { per_tree }
+import ./rules/almond
 import ./rules/cell { TreeId, tree_count }
-import ./rules/market { Market }
+import ./rules/sale { held_by }
 import ./world { World, ticks_per_second }
 
 const carmel = TreeId(0)
@@ -23,13 +23,6 @@ fn half_a_minute_into(season: Int) -> World {
   var world = World.new(season)
   pass(edit world, 30, [])
   world
-}
-
-// The phosphorus in a tree's hanging almonds and its roots.
-fn held_by(market: Market, tree: TreeId) -> Int {
-  crop = market.almonds.items().chunk(Int(tree), per_tree).filter(almond => not almond.has_fallen)
-  roots = market.cells.items().filter(here => here.tree == tree)
-  crop.sum(almond => Int(almond.lump.phosphorus)) + roots.sum(root => Int(root.purse.phosphorus))
 }
 
 // Shades one tree for a while, and returns how many grains it has sold. Almonds that fall aren't
