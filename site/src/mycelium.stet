@@ -57,7 +57,7 @@ fn lay_cord(edit cells: [Cell], root: u32, pocket: Vec2) -> List<u32> {
   }
 
   for k, step in path {
-    cells[Int(step)].supply = News { strength: u16(50_000 - (path.size - k) * 50) }
+    cells[Int(step)].supply = News { strength: u16(38_000 - (path.size - k) * 50) }
   }
 
   path

@@ -19,6 +19,11 @@ const gloom = 64
 
 const roots_per_tick = 80
 
+// What's in a root is stranded if its thread dies. So a root that goes on sale gets only a sample
+// of the crop, and gets a full batch each time that it has sold out.
+const sample = 8
+const batch = 120
+
 pub data Almond { lump: Lump, has_fallen: Bool = false }
 
 pub spec fn in_almonds(almonds: [Almond]) -> Int {
@@ -62,9 +67,18 @@ inline fn tend_in_order(
 
     place = Int(cell.any_root(roots, edit dice))
     tree = cells.get(place)?.tree else continue
-    number = Int(tree) * per_tree + Int(dice.below(per_tree))
-    if number < almonds.size {
-      share_sap(edit almonds[number], edit cells[place], light[Int(tree)])
+    is_shaded = light[Int(tree)] < gloom
+    number = if is_shaded {
+      fullest(almonds, tree)
+    } else {
+      Int(tree) * per_tree + Int(dice.below(per_tree))
+    }
+
+    if number >= almonds.size { continue }
+    if is_shaded {
+      sell_off(edit almonds[number], edit cells[place])
+    } else {
+      fill(edit almonds[number], edit cells[place])
     }
   }
 
@@ -75,21 +89,40 @@ inline fn tend_in_order(
 }
 
 // In the sun, an almond draws half of a root's phosphorus, and burns a grain of its sugar for each.
-// In the shade the sap runs the other way, and the root has the crop's phosphorus to sell.
-fn share_sap(edit almond: Almond, edit root: Cell, brightness: u8) {
+fn fill(edit almond: Almond, edit root: Cell) {
   claim almond.lump.phosphorus - old almond.lump.phosphorus
     <= old root.purse.sugar - root.purse.sugar
 
+  root.is_on_sale = false
   if almond.has_fallen or almond.lump.phosphorus >= ripe { return }
-  if brightness < gloom {
-    almond.lump.give(edit root, 40 - u32(min(root.purse.phosphorus, 40)))
-    return
-  }
-
   grains = min(root.purse.phosphorus - root.purse.phosphorus / 2, root.purse.sugar)
   root.purse.sugar -= grains
   root.purse.phosphorus -= grains
   almond.lump.phosphorus += grains
+}
+
+// In the shade the sap runs the other way, to the roots that have a thread for buyers to come by.
+// The sale ends with the crop, or its leftovers would keep luring tips to a dying network.
+fn sell_off(edit almond: Almond, edit root: Cell) {
+  portion: u32 = if root.is_on_sale { batch } else { sample }
+  root.is_on_sale = almond.on_the_bough() > 0 and root.thread.is_alive()
+  if root.is_on_sale and root.purse.phosphorus == 0 { almond.lump.give(edit root, portion) }
+}
+
+// The number of the tree's ripest hanging almond, which is the first to be sold.
+inline fn fullest(almonds: [Almond], tree: TreeId) -> Size {
+  first = Int(tree) * per_tree
+  var best = first, most: u32 = 0
+  for number in first..first + per_tree {
+    grains = almonds.get(number)?.on_the_bough() else 0
+    if grains > most { (best, most) = (number, grains) }
+  }
+
+  best
+}
+
+fn Almond.on_the_bough(self) -> u32 {
+  if @has_fallen { 0 } else { @lump.phosphorus }
 }
 
 inline fn Almond.age(edit self, edit cells: [Cell], tree: TreeId, rows: u32, edit dice: Dice) {

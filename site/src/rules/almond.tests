@@ -1,3 +1,4 @@
+import ./thread { Thread }
 import ./trade { Purse }
 
 const root = lattice.cell_at(300, 2)
@@ -25,11 +26,46 @@ test "an almond stops growing when the sugar runs out" {
   expect crop(almonds, 1) == 600
 }
 
-test "in the shade, it comes back to the root" {
+const in_shade: Light = [255, 0, 255, 255]
+
+// The same, but with a thread at the root and a hundred grains in each almond.
+fn grove_with_a_crop() -> (List<Almond>, List<Cell>) {
   var (almonds, cells) = grove(0)
   for edit almond in almonds { almond.lump.phosphorus = 100 }
-  tend(edit almonds, edit cells, [root], [255, 0, 255, 255], 0)
-  expect crop(almonds, 1) == 1560 and cells[Int(root)].purse.phosphorus == 40
+  cells[Int(root)].thread = Thread { vigor: 1000 }
+  (almonds, cells)
+}
+
+test "in the shade, a root gets a sample of the ripest almond, and a batch once that's sold" {
+  var (almonds, cells) = grove_with_a_crop()
+  almonds[20].lump.phosphorus = 500
+  almonds[21] = Almond { lump: Lump { phosphorus: ripe }, has_fallen: true }
+  tend(edit almonds, edit cells, [root], in_shade, 0)
+  expect cells[Int(root)].is_on_sale and cells[Int(root)].purse.phosphorus == 8
+
+  cells[Int(root)].purse.phosphorus = 0
+  tend(edit almonds, edit cells, [root], in_shade, 1)
+  expect cells[Int(root)].purse.phosphorus == 120
+  expect almonds[20].lump.phosphorus == 372 and crop(almonds, 1) == 1400 + 372 + ripe
+}
+
+test "a root with no thread gets none of the crop" {
+  var (almonds, cells) = grove_with_a_crop()
+  cells[Int(root)].thread = Thread {}
+  tend(edit almonds, edit cells, [root], in_shade, 0)
+  expect crop(almonds, 1) == 1600 and not cells[Int(root)].is_on_sale
+}
+
+test "a sale ends when the sun comes back, or when no crop is left hanging" {
+  var (almonds, cells) = grove_with_a_crop()
+  cells[Int(root)].is_on_sale = true
+  tend(edit almonds, edit cells, [root], sunlight.full_sun, 0)
+  expect not cells[Int(root)].is_on_sale
+
+  for edit almond in almonds { almond.has_fallen = true }
+  cells[Int(root)].is_on_sale = true
+  tend(edit almonds, edit cells, [root], in_shade, 1)
+  expect not cells[Int(root)].is_on_sale and cells[Int(root)].purse.phosphorus == 0
 }
 
 test "a ripe almond falls, rots around its grave, and makes way for another" {

@@ -14,12 +14,14 @@ pub data News { strength: u16 = 0, from: Way? = none }
 // If a tree has a root here, the purse is that root's. Otherwise it holds the soil's phosphorus.
 // There are three kinds of news: `demand` is of a good price for phosphorus, `supply` is of where
 // to get it cheaply, and `frontier` is of a thread that's growing into new ground. `crowd` is how
-// many tips were here in the last tick, and `trench` is how deep the spade has left it.
+// many tips were here in the last tick, and `trench` is how deep the spade has left it. A root
+// `is_on_sale` while its tree is selling off the crop through it.
 pub data Cell {
   purse: Purse = Purse {},
   tree: TreeId? = none,
   crowd: u8 = 0,
   trench: u8 = 0,
+  is_on_sale: Bool = false,
   thread: Thread = Thread {},
   demand: News = News {},
   supply: News = News {},
@@ -31,6 +33,11 @@ pub fn Cell.is_root(self) -> Bool { @tree is not none }
 // A root that asks no more than this is short of sugar, and advertises its phosphorus.
 const bargain_price = 2
 
+// Word of a sale has to carry to the next tree, and be heard over the pockets there. So a root
+// that's on sale sounds as rich as the crop behind it, and any other find is told more quietly.
+const sale_boast = 500
+const hush = 12_000
+
 // The strength of the news that starts here, for sellers.
 pub fn Cell.posted_demand(self) -> u16 {
   if @is_root() { loudness(@purse.bid()) } else { 0 }
@@ -39,7 +46,9 @@ pub fn Cell.posted_demand(self) -> u16 {
 // The same for fetchers. A find sounds poorer the more tips there are to share it.
 pub fn Cell.posted_supply(self) -> u16 {
   if @is_root() and @purse.ask() > bargain_price { return 0 }
-  loudness((u32(@purse.phosphorus) + 8) / 3 / (4 + u32(@crowd)))
+  (grains, sharers) = (u32(@purse.phosphorus), 4 + u32(@crowd))
+  if @is_on_sale { return loudness(grains * sale_boast / sharers) }
+  max(loudness((grains + 8) / 3 / sharers), hush) - hush
 }
 
 // The same for scouts. An end that's still being fed calls them, and calls louder the farther it is
@@ -79,9 +88,11 @@ pub inline fn any_root(roots: [u32], edit dice: Dice) -> u32 {
 // All of the phosphorus in the soil and the roots.
 pub spec fn buried(cells: [Cell]) -> Int { cells.sum(here => Int(here.purse.phosphorus)) }
 
-// Whether two states of the soil are the same but for their purses, none of which has gained sugar.
+// Whether two states of the soil are the same but for their purses, none of which has gained sugar,
+// and for which of those are on sale.
 pub spec fn only_purses_differ(cells: [Cell], before: [Cell]) -> Bool {
   cells.size == before.size and every k, was in before {
-    cells[k] == Cell { ..was, purse: cells[k].purse } and cells[k].purse.sugar <= was.purse.sugar
+    cells[k] == Cell { ..was, purse: cells[k].purse, is_on_sale: cells[k].is_on_sale }
+      and cells[k].purse.sugar <= was.purse.sugar
   }
 }

@@ -66,6 +66,14 @@ test "rich soil is advertised, and so is a root's phosphorus if it's short of su
   expect Cell { tree: TreeId(0), purse: Purse { sugar: 400, phosphorus: 40 } }.posted_supply() == 0
 }
 
+test "a sale sounds better than any soil, for as long as the root has a load to sell" (
+  soil: Purse,
+) {
+  sale = Cell { tree: TreeId(0), is_on_sale: true, purse: Purse { phosphorus: 4 } }
+  expect sale.posted_supply() > Int(Cell { purse: soil }.posted_supply()) + 10_000
+  expect Cell { ..sale, purse: Purse {} }.posted_supply() == 0
+}
+
 test "a growing end calls scouts, and calls louder far from the market" {
   near = Cell { thread: Thread { vigor: 700 }, demand: News { strength: 55_000 } }
   far = Cell { ..near, demand: News { strength: 40_000 } }

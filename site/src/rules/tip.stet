@@ -12,8 +12,9 @@ pub const growth_cost = 3
 pub const brimming = 1000
 const first_meal = 40
 
-// A tip keeps this much sugar for growing, and spends it on an old thread only if that's starving.
-const savings = 12
+// A tip keeps this much sugar, which is enough to buy a full load at a sale. It spends that on an
+// old thread only if the thread is starving.
+const savings = 24
 const starving = 500
 
 // A tip sells to a root whose price sounds nearly as good as the best that it has heard of.

@@ -56,6 +56,11 @@ test "a fetcher buys from a root that's short of sugar" {
   expect after_meeting(fetcher, root(0, 30)).0.purse == Purse { sugar: 43, phosphorus: 4 }
 }
 
+test "a fetcher that's down to its savings can still buy a full load" {
+  fetcher = Tip { at: 5, errand: :fetch, purse: Purse { sugar: savings } }
+  expect after_meeting(fetcher, root(0, 8)).0.purse.phosphorus == full_load
+}
+
 test "a crowd thickens a thread more than one tip does" {
   fetcher = Tip { at: 5, errand: :fetch, purse: Purse { sugar: savings + 64 } }
   expect after_meeting(fetcher, Cell { thread: alive }, crowd: 1).1.thread.vigor <= 1256
