@@ -30,6 +30,14 @@ pub spec fn in_almonds(almonds: [Almond]) -> Int {
   almonds.sum(almond => Int(almond.lump.phosphorus))
 }
 
+pub spec fn shaded_roots_lose_nothing(cells: [Cell], before: [Cell], light: Light) -> Bool {
+  cells.size == before.size and every k, was in before {
+    if was.is_root() and sunlight.light_on(was, light) < gloom {
+      cells[k].purse.phosphorus >= was.purse.phosphorus
+    }
+  }
+}
+
 // The almonds are kept in order of their trees.
 pub fn tree_of(number: Size) -> TreeId { u8(number / per_tree % tree_count) }
 
@@ -38,6 +46,7 @@ pub fn tree_of(number: Size) -> TreeId { u8(number / per_tree % tree_count) }
 pub fn tend(edit almonds: [Almond], edit cells: [Cell], roots: [u32], light: Light, tick: u32) {
   claim in_almonds(almonds) + buried(cells) == in_almonds(old almonds) + buried(old cells)
   claim only_purses_differ(cells, old cells)
+  claim shaded_roots_lose_nothing(cells, old cells, light)
 
   (almond_count, cell_count) = (almonds.size, cells.size)
   gpu.each_index(1, k => {
@@ -60,6 +69,7 @@ inline fn tend_in_order(
 ) {
   claim in_almonds(almonds) + buried(cells) == in_almonds(old almonds) + buried(old cells)
   claim only_purses_differ(cells, old cells)
+  claim shaded_roots_lose_nothing(cells, old cells, light)
 
   var dice = Dice.new(tick, 0)
   for _ in 0..roots_per_tick {

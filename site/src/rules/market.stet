@@ -94,6 +94,7 @@ pub fn Market.step(edit self, light: Light) {
 
 fn Market.move_lumps(edit self, light: Light) {
   claim only_purses_differ(@cells.items(), (old self).cells.items())
+  claim almond.shaded_roots_lose_nothing(@cells.items(), (old self).cells.items(), light)
 
   @cells.edit_items((edit cells) => {
     @almonds.edit_items(

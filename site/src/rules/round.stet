@@ -8,6 +8,7 @@ import ./steering
 import ./sunlight { Light }
 import ./thread { vigor_per_grain }
 import ./tip { Tip, cell_energy, meet, tip_energy }
+import ./trade
 
 // Many tips may want one cell, which attends to the one with the highest ticket. A ticket has its
 // tip's number in the low bits, and a random rank above them. Spores rank lowest.
@@ -53,6 +54,10 @@ pub inline fn Round.tip_after_meeting(self, k: Size) -> (Tip, Bool) {
 
 // A cell's half of its meeting, if it has one.
 pub inline fn Round.cell_after_meeting(self, place: Size) -> Cell {
+  spec was = @cells.get(place) else Cell {}
+  spec visitor = @tips.get(@winner(place)) else Tip { at: 0 }
+  claim if was.is_root() { trade.was_paid(result.purse, was.purse, visitor.purse) }
+
   if @tips.get(@winner(place)) is some(tip) and Int(tip.target()) == place {
     return @meeting(tip).cell
   }

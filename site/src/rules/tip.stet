@@ -67,6 +67,9 @@ pub fn meet(edit tip: Tip, edit here: Cell, crowd: u32, edit dice: Dice) -> igno
       and trade.worth(tip.purse.sugar + on_growth, tip.purse.phosphorus) >= welfare(old tip.purse)
   }
 
+  // A root with no sugar can't be made worse off, but nothing may be taken from it for free.
+  claim if here.is_root() { trade.was_paid(here.purse, old here.purse, old tip.purse) }
+
   tip.came = none
   if tip.errand == :spore { return stir(edit tip, edit here, edit dice) }
   if tip.reaching.take() is some(stride) { return grow(edit tip, edit here, stride) }

@@ -54,12 +54,20 @@ pub fn sell(edit seller: Purse, edit buyer: Purse) -> ignorable Bool {
   true
 }
 
+// Whether any phosphorus that a seller has lost was paid for, at no less than it asked for each
+// grain, and no more than the buyer bid.
+pub spec fn was_paid(seller: Purse, before: Purse, buyer: Purse) -> Bool {
+  (grains, pay) = (before.phosphorus - seller.phosphorus, seller.sugar - before.sugar)
+  grains <= 0 or (grains <= grains * before.ask() <= pay <= grains * buyer.bid())
+}
+
 // Sells a grain at a time, so the rate moves as each side's scarcity does. Returns false if there's
 // no deal at all.
 pub fn sell_up_to(grains: u16, edit seller: Purse, edit buyer: Purse) -> Bool {
   claim seller.phosphorus + buyer.phosphorus == old (seller.phosphorus + buyer.phosphorus)
   claim seller.sugar + buyer.sugar == old (seller.sugar + buyer.sugar)
   claim welfare(seller) >= welfare(old seller) and welfare(buyer) >= welfare(old buyer)
+  claim buyer.phosphorus >= old buyer.phosphorus and was_paid(seller, old seller, old buyer)
 
   for sold in 0..grains {
     if not sell(edit seller, edit buyer) { return sold > 0 }
