@@ -57,3 +57,27 @@ test "a shaded tree sells half of its crop, wherever its neighbor is and however
   for _ in 0..2000 { market.step(second_in_shade) }
   expect held_by(market, 1) <= before / 2
 }
+
+// Keeps a trench open halfway between two trees that are 150 cells apart.
+fn run_with_a_trench(edit market: Market, ticks: Int) {
+  for tick in 0..ticks {
+    if tick % 500 == 0 {
+      market.cut(cell_at(sunny_column + 75, 0), cell_at(sunny_column + 75, rows - 1))
+    }
+
+    market.step(second_in_shade)
+  }
+}
+
+test "behind a trench, a tree keeps all but a load for each tip that's shut in with it" {
+  set_time_limit(5m)
+  var market = two_trees(150, 10_000, 450)
+  before = held_by(market, 1)
+  shut_in = market.tips.items().count(one => lattice.column_of(one.at) > sunny_column + 75)
+  run_with_a_trench(edit market, 1500)
+  kept = held_by(market, 1)
+  expect kept >= before - shut_in * tip.full_load
+
+  run_with_a_trench(edit market, 1500)
+  expect held_by(market, 1) >= kept
+}
