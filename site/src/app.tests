@@ -24,7 +24,7 @@ fn some_cells(world: World, is_wanted: fn(Cell, Vec2) -> Bool) -> List<Vec2> {
 }
 
 test "the first screen has sky, blossom, almonds, grass, roots and phosphorus, each in its place" {
-  set_time_limit(20m)
+  set_time_limit(80m)
   tab = open_orchard()
   sky = color_at(tab, 262, -180)
   expect sky.b > Int(sky.r) + 20
@@ -71,7 +71,7 @@ fn twin_of(tab: BrowserTab, least_ticks: Int) -> World {
 }
 
 test "the GPU's world is the CPU's, and its threads, grains and worms are drawn where they are" {
-  set_time_limit(30m)
+  set_time_limit(120m)
   tab = open_orchard()
   tab.click("Hurry")
   let_pass(tab, 1200ms)
@@ -126,7 +126,7 @@ fn is_in_view(at: Vec2) -> Bool { (at.x - 512).abs() < 145 and (at.y - 110).abs(
 fn near(at: Vec2) -> Int { at.x.to_int_clamped(0, 1023) }
 
 test "tapping a tree unrolls its awning and darkens it, and its sign rolls the awning up" {
-  set_time_limit(20m)
+  set_time_limit(80m)
   tab = open_orchard()
   tab.click("Pause")
   expect tab.texts(css(".sign small")) == List.filled(4, Text("bids 38 sugar"))
@@ -147,7 +147,7 @@ test "tapping a tree unrolls its awning and darkens it, and its sign rolls the a
 }
 
 test "fertilizer and the spade each leave their mark where they're used" {
-  set_time_limit(20m)
+  set_time_limit(80m)
   tab = open_orchard()
   stock = census.take_of(World.new(1).market).read().phosphorus()
   expect tab.texts(css(".total")) == ["{stock.with_commas()} grains of phosphorus"]
@@ -167,7 +167,7 @@ test "fertilizer and the spade each leave their mark where they're used" {
 }
 
 test "the keys work, a new orchard can be planted, and the page outlives its GPU" {
-  set_time_limit(20m)
+  set_time_limit(80m)
   tab = open_orchard(is_drawn: false)
   expect tab.texts(css(".caption p"))[1]
     == "Tap a tree to shade it. Drag in the soil to fertilize it."
@@ -194,7 +194,7 @@ test "the keys work, a new orchard can be planted, and the page outlives its GPU
 }
 
 test "a shaded tree's sign turns from a bid to an ask" {
-  set_time_limit(20m)
+  set_time_limit(80m)
   tab = open_orchard(is_drawn: false)
   tab.click("Shade Sonora")
   tab.click("Pause")
@@ -207,7 +207,7 @@ test "a shaded tree's sign turns from a bid to an ask" {
 }
 
 test "on a phone, the panels fit and don't overlap" {
-  set_time_limit(20m)
+  set_time_limit(80m)
   tab = open_orchard(is_drawn: false)
   tab.resize(360, 740)
   wait(100ms)

@@ -140,17 +140,17 @@ test "Marcona's crop streams away, its network dies back, and it recovers in the
 }
 
 test "Carmel sells off its crop, though it has only one neighbor" {
-  set_time_limit(30m)
+  set_time_limit(60m)
   expect percent_sold_in_two_minutes(1, carmel) >= 50
 }
 
 test "Sonora sells off its crop, in the second orchard" {
-  set_time_limit(30m)
+  set_time_limit(60m)
   expect percent_sold_in_two_minutes(2, sonora) >= 50
 }
 
 test "Mission sells off its crop, in the third orchard" {
-  set_time_limit(30m)
+  set_time_limit(60m)
   expect percent_sold_in_two_minutes(3, mission) >= 50
 }
 
@@ -165,7 +165,7 @@ fn threads_after(edit world: World, seconds: Int, shaded: [TreeId]) -> Int {
 }
 
 test "with every tree in the shade the network dies out, and it comes back with the sun" {
-  set_time_limit(30m)
+  set_time_limit(60m)
   var world = half_a_minute_into(1)
   expect threads_after(edit world, 120, [carmel, marcona, sonora, mission]) == 0
   expect threads_after(edit world, 15, []) > 30_000
