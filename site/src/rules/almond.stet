@@ -5,7 +5,7 @@ import ./cell { Cell, TreeId, buried, only_purses_differ, tree_count }
 import ./dice { Dice }
 import ./lattice
 import ./lump { Lump }
-import ./sunlight { Light }
+import ./sunlight { Light, gloom }
 
 pub const per_tree = 16
 pub const ripe = 30_000
@@ -13,9 +13,6 @@ pub const ripe = 30_000
 // The ages, in ticks since it fell, at which an almond lands and at which it starts to rot.
 pub const landing_age = 40
 pub const burial_age = 460
-
-// Below this much light, a tree gives up on its crop.
-const gloom = 64
 
 const roots_per_tick = 80
 
@@ -103,7 +100,6 @@ fn fill(edit almond: Almond, edit root: Cell) {
   claim almond.lump.phosphorus - old almond.lump.phosphorus
     <= old root.purse.sugar - root.purse.sugar
 
-  root.is_on_sale = false
   if almond.has_fallen or almond.lump.phosphorus >= ripe { return }
   grains = min(root.purse.phosphorus - root.purse.phosphorus / 2, root.purse.sugar)
   root.purse.sugar -= grains

@@ -56,12 +56,8 @@ test "a root with no thread gets none of the crop" {
   expect crop(almonds, 1) == 1600 and not cells[Int(root)].is_on_sale
 }
 
-test "a sale ends when the sun comes back, or when no crop is left hanging" {
+test "a sale ends when no crop is left hanging" {
   var (almonds, cells) = grove_with_a_crop()
-  cells[Int(root)].is_on_sale = true
-  tend(edit almonds, edit cells, [root], sunlight.full_sun, 0)
-  expect not cells[Int(root)].is_on_sale
-
   for edit almond in almonds { almond.has_fallen = true }
   cells[Int(root)].is_on_sale = true
   tend(edit almonds, edit cells, [root], in_shade, 1)

@@ -87,6 +87,7 @@ pub fn Market.step(edit self, light: Light) {
   spec before = (old self).cells.items()
   claim @energy() <= old @energy() + sunshine(before, light)
   claim every place, here in @cells.items() { news.knows_honestly(here, u32.wrap(place), before) }
+  claim every here in @cells.items() { not here.is_on_sale or sunlight.is_shaded_root(here, light) }
 
   @move_lumps(light)
   @forage(light)
@@ -109,6 +110,7 @@ fn Market.forage(edit self, light: Light) {
   spec before = (old self).cells.items()
   claim @energy() <= old @energy() + sunshine(before, light)
   claim every place, here in @cells.items() { news.knows_honestly(here, u32.wrap(place), before) }
+  claim every here in @cells.items() { not here.is_on_sale or sunlight.is_shaded_root(here, light) }
 
   queue_up(edit @tickets, edit @crowds, @tips, @tick)
   now = Round {

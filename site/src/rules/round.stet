@@ -80,6 +80,7 @@ pub inline fn Round.next_cell(self, place: Size, light: Light) -> Cell {
   claim result.purse.phosphorus == met.purse.phosphorus and result.tree == met.tree
   claim cell_energy(result) <= cell_energy(met) + sunlight.allowance(met, light) * vigor_per_grain
   claim news.knows_honestly(result, u32.wrap(place), @cells)
+  claim if result.is_on_sale { sunlight.is_shaded_root(result, light) }
 
   var here = @cell_after_meeting(place), dice = Dice.new(u32.wrap(place), @tick *% 4 +% 3)
   sunlight.shine(edit here, light, edit dice)

@@ -81,3 +81,17 @@ test "behind a trench, a tree keeps all but a load for each tip that's shut in w
   run_with_a_trench(edit market, 1500)
   expect held_by(market, 1) >= kept
 }
+
+fn roots_on_sale(market: Market) -> Int { market.cells.items().count(here => here.is_on_sale) }
+
+test "every root's sale ends in the tick that the shade comes off" {
+  set_time_limit(2m)
+  var market = two_trees(60, 10_000, 0)
+  for _ in 0..30 { market.step(second_in_shade) }
+  expect roots_on_sale(market) > 30
+
+  market.step([255, 63, 255, 255])
+  expect roots_on_sale(market) > 30
+  market.step([255, 64, 255, 255])
+  expect roots_on_sale(market) == 0
+}

@@ -8,6 +8,9 @@ pub const full_sun: Light = [255; tree_count]
 
 pub const most_per_tick = 10
 
+// Below this much light, a tree gives up on its crop.
+pub const gloom = 64
+
 pub fn light_on(here: Cell, light: Light) -> u8 {
   if here.tree is some(tree) { light[Int(tree)] } else { 0 }
 }
@@ -17,14 +20,21 @@ pub spec fn allowance(here: Cell, light: Light) -> Int {
   if light_on(here, light) > 0 { most_per_tick } else { 0 }
 }
 
+pub spec fn is_shaded_root(here: Cell, light: Light) -> Bool {
+  here.tree is some(tree) and light[Int(tree)] < gloom
+}
+
 // A root fills up to a level that depends on the light. Above that, the tree burns its sugar.
+// Light also ends a sale.
 pub fn shine(edit here: Cell, light: Light, edit dice: Dice) {
   claim here.purse.sugar <= old here.purse.sugar + allowance(old here, light)
   claim here.purse.phosphorus == old here.purse.phosphorus
   claim here.tree == old here.tree and here.thread == old here.thread
+  claim here.is_on_sale == (old here.is_on_sale and is_shaded_root(here, light))
 
-  if not here.is_root() { return }
   brightness = u32(light_on(here, light))
+  here.is_on_sale = here.is_on_sale and here.is_root() and brightness < gloom
+  if not here.is_root() { return }
   if here.purse.sugar < brightness * 5 {
     here.purse.sugar += u16((brightness * most_per_tick + dice.below(256)) / 256)
   } else {
