@@ -1,10 +1,10 @@
 // What the trees want phosphorus for. An almond fills from its tree's roots and falls, and then a
 // worm drags it under, where it rots into a new pocket for the fungus to find.
 import gpu
-import ./cell { Cell, TreeId, buried, only_purses_differ, tree_count }
+import ./cell { Cell, TreeId, buried, tree_count }
 import ./dice { Dice }
 import ./lattice
-import ./lump { Lump }
+import ./lump { Lump, only_soil_gains }
 import ./sunlight { Light, gloom }
 
 pub const per_tree = 16
@@ -27,12 +27,29 @@ pub spec fn in_almonds(almonds: [Almond]) -> Int {
   almonds.sum(almond => Int(almond.lump.phosphorus))
 }
 
-pub spec fn shaded_roots_lose_nothing(cells: [Cell], before: [Cell], light: Light) -> Bool {
-  cells.size == before.size and every k, was in before {
-    if was.is_root() and sunlight.light_on(was, light) < gloom {
-      cells[k].purse.phosphorus >= was.purse.phosphorus
-    }
-  }
+// Whether the crop has dealt fairly with every cell.
+pub spec fn were_tended(cells: [Cell], before: [Cell], light: Light) -> Bool {
+  cells.size == before.size and every k, was in before { was_tended(cells[k], was, light) }
+}
+
+// A root in the sun burns a grain of sugar for each grain of phosphorus that it gives up. Nothing
+// is taken from any other cell, only a shaded root goes on sale, and no thread or news is touched.
+spec fn was_tended(here: Cell, was: Cell, light: Light) -> Bool {
+  drawn = was.purse.phosphorus - here.purse.phosphorus
+  burned = was.purse.sugar - here.purse.sugar
+  is_shaded = sunlight.is_shaded_root(was, light)
+  here == Cell { ..was, purse: here.purse, is_on_sale: here.is_on_sale }
+    and (is_shaded or here.is_on_sale == was.is_on_sale)
+    and if was.is_root() and not is_shaded { burned == drawn >= 0 } else { burned == 0 >= drawn }
+}
+
+// How many grains the almonds have put on, without setting off those that any have lost.
+pub spec fn growth(almonds: [Almond], before: [Almond]) -> Int {
+  range_list(0, before.size).sum(k => gain(almonds[k], before[k]))
+}
+
+spec fn gain(almond: Almond, was: Almond) -> Int {
+  max(almond.lump.phosphorus - was.lump.phosphorus, 0)
 }
 
 // The almonds are kept in order of their trees.
@@ -42,8 +59,8 @@ pub fn tree_of(number: Size) -> TreeId { u8(number / per_tree % tree_count) }
 // `roots` lists the cells that have a root in them.
 pub fn tend(edit almonds: [Almond], edit cells: [Cell], roots: [u32], light: Light, tick: u32) {
   claim in_almonds(almonds) + buried(cells) == in_almonds(old almonds) + buried(old cells)
-  claim only_purses_differ(cells, old cells)
-  claim shaded_roots_lose_nothing(cells, old cells, light)
+  claim were_tended(cells, old cells, light)
+  claim growth(almonds, old almonds) <= cell.sugar(old cells) - cell.sugar(cells)
 
   (almond_count, cell_count) = (almonds.size, cells.size)
   gpu.each_index(1, k => {
@@ -65,12 +82,13 @@ inline fn tend_in_order(
   tick: u32,
 ) {
   claim in_almonds(almonds) + buried(cells) == in_almonds(old almonds) + buried(old cells)
-  claim only_purses_differ(cells, old cells)
-  claim shaded_roots_lose_nothing(cells, old cells, light)
+  claim were_tended(cells, old cells, light)
+  claim growth(almonds, old almonds) <= cell.sugar(old cells) - cell.sugar(cells)
 
   var dice = Dice.new(tick, 0)
   for _ in 0..roots_per_tick {
     invariant in_almonds(almonds) + buried(cells) == in_almonds(old almonds) + buried(old cells)
+    invariant growth(almonds, old almonds) <= cell.sugar(old cells) - cell.sugar(cells)
 
     place = Int(cell.any_root(roots, edit dice))
     tree = cells.get(place)?.tree else continue
@@ -82,17 +100,30 @@ inline fn tend_in_order(
     }
 
     if number >= almonds.size { continue }
+    spec before = almonds
     if is_shaded {
       sell_off(edit almonds[number], edit cells[place])
     } else {
       fill(edit almonds[number], edit cells[place])
     }
+
+    proof one_has_grown(number, almonds, before, old almonds)
   }
 
   rows = u32.wrap(cells.size / lattice.width)
   for number in 0..almonds.size {
+    invariant growth(almonds, old almonds) <= cell.sugar(old cells) - cell.sugar(cells)
+
+    spec before = almonds
     almonds[number].age(edit cells, tree_of(number), rows, edit dice)
+    proof one_has_grown(number, almonds, before, old almonds)
   }
+}
+
+proof fn one_has_grown(number: Int, almonds: [Almond], before: [Almond], start: [Almond]) {
+  require 0 <= number < before.size, start.size == before.size
+  require almonds == before.with_item_at(number, almonds[number])
+  claim growth(almonds, start) <= growth(before, start) + gain(almonds[number], before[number])
 }
 
 // In the sun, an almond draws half of a root's phosphorus, and burns a grain of its sugar for each.
@@ -133,7 +164,7 @@ fn Almond.on_the_bough(self) -> u32 {
 
 inline fn Almond.age(edit self, edit cells: [Cell], tree: TreeId, rows: u32, edit dice: Dice) {
   claim @lump.phosphorus + buried(cells) == old @lump.phosphorus + buried(old cells)
-  claim only_purses_differ(cells, old cells)
+  claim only_soil_gains(cells, old cells) and @lump.phosphorus <= old @lump.phosphorus
 
   if not @has_fallen {
     if @lump.phosphorus < ripe { return }

@@ -88,11 +88,5 @@ pub inline fn any_root(roots: [u32], edit dice: Dice) -> u32 {
 // All of the phosphorus in the soil and the roots.
 pub spec fn buried(cells: [Cell]) -> Int { cells.sum(here => Int(here.purse.phosphorus)) }
 
-// Whether two states of the soil are the same but for their purses, none of which has gained sugar,
-// and for which of those are on sale.
-pub spec fn only_purses_differ(cells: [Cell], before: [Cell]) -> Bool {
-  cells.size == before.size and every k, was in before {
-    cells[k] == Cell { ..was, purse: cells[k].purse, is_on_sale: cells[k].is_on_sale }
-      and cells[k].purse.sugar <= was.purse.sugar
-  }
-}
+// All of the sugar in the roots.
+pub spec fn sugar(cells: [Cell]) -> Int { cells.sum(here => Int(here.purse.sugar)) }

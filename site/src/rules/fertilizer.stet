@@ -1,8 +1,8 @@
 // The gardener's pellets, which are the only way for new phosphorus to enter the world.
 import gpu
-import ./cell { Cell, buried, only_purses_differ }
+import ./cell { Cell, buried }
 import ./dice { Dice }
-import ./lump { Lump }
+import ./lump { Lump, only_soil_gains }
 
 pub const pellet_grains = 1500
 
@@ -18,7 +18,7 @@ pub spec fn in_pellets(pellets: [Lump]) -> Int { pellets.sum(pellet => Int(pelle
 // One tick for all of the pellets. There are few, so one of the GPU's threads sees to them all.
 pub fn dissolve(edit pellets: [Lump], edit cells: [Cell], tick: u32) {
   claim in_pellets(pellets) + buried(cells) == in_pellets(old pellets) + buried(old cells)
-  claim only_purses_differ(cells, old cells)
+  claim only_soil_gains(cells, old cells)
 
   (pellet_count, cell_count) = (pellets.size, cells.size)
   gpu.each_index(1, k => {
@@ -28,7 +28,7 @@ pub fn dissolve(edit pellets: [Lump], edit cells: [Cell], tick: u32) {
 
 inline fn dissolve_in_order(edit pellets: [Lump], edit cells: [Cell], tick: u32) {
   claim in_pellets(pellets) + buried(cells) == in_pellets(old pellets) + buried(old cells)
-  claim only_purses_differ(cells, old cells)
+  claim only_soil_gains(cells, old cells)
 
   var dice = Dice.new(tick, 1)
   for k in 0..pellets.size {

@@ -55,3 +55,9 @@ pub proof fn only_threads_are_lost(cells: [Cell], before: [Cell]) {
   claim cell.buried(cells) == cell.buried(before)
   claim cells.sum(here => cell_energy(here)) <= before.sum(here => cell_energy(here))
 }
+
+pub proof fn only_sugar_is_burned(cells: [Cell], before: [Cell]) {
+  require cells.size == before.size, every k, was in before { cells[k].thread == was.thread }
+  claim before.sum(here => cell_energy(here)) - cells.sum(here => cell_energy(here))
+    == (cell.sugar(before) - cell.sugar(cells)) * vigor_per_grain
+}

@@ -1,11 +1,24 @@
 // A lump of phosphorus that dissolves into the soil: a fallen almond, or a pellet of fertilizer.
-import ./cell { Cell, buried, only_purses_differ }
+import ./cell { Cell, buried }
 import ./dice { Dice }
 import ./lattice
-import ./trade { most_grains }
+import ./trade { Purse, most_grains }
 
 // `bed` is the cell where it comes to rest, and `age` is the number of ticks since it was dropped.
 pub data Lump { phosphorus: u32 = 0, bed: u32 = 0, age: u32 = 0 }
+
+// Whether nothing has changed, except that cells with no root may have more phosphorus.
+pub spec fn only_soil_gains(cells: [Cell], before: [Cell]) -> Bool {
+  cells.size == before.size and every k, was in before {
+    grains = cells[k].purse.phosphorus
+    cells[k] == Cell { ..was, purse: Purse { ..was.purse, phosphorus: grains } }
+      and if was.is_root() {
+        grains == was.purse.phosphorus
+      } else {
+        grains >= was.purse.phosphorus
+      }
+  }
+}
 
 // Gives up to `portion` grains to one cell of soil, which is within `radius` of the lump's bed.
 pub inline fn Lump.dissolve(
@@ -16,7 +29,7 @@ pub inline fn Lump.dissolve(
   edit dice: Dice,
 ) {
   claim @phosphorus + buried(cells) == old @phosphorus + buried(old cells)
-  claim only_purses_differ(cells, old cells)
+  claim only_soil_gains(cells, old cells)
 
   across = scatter(radius, edit dice)
   place = @bed +% across +% scatter(radius * 2 / 3, edit dice) *% lattice.width

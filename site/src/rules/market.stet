@@ -2,7 +2,7 @@
 // change it through the methods here, so its rules hold whatever they do.
 import gpu
 import ./almond { Almond, in_almonds }
-import ./cell { Cell, only_purses_differ }
+import ./cell { Cell }
 import ./fertilizer { in_pellets, pellet_grains }
 import ./ledger { energy, phosphorus, sunshine }
 import ./lump { Lump }
@@ -10,6 +10,7 @@ import ./news
 import ./round { Round }
 import ./spade
 import ./sunlight { Light }
+import ./thread { vigor_per_grain }
 import ./tip { Tip }
 
 // Each tick writes the spare buffers from the others, and then they change places.
@@ -41,6 +42,11 @@ spec fn Market.phosphorus(self) -> Int {
 }
 
 spec fn Market.energy(self) -> Int { energy(@tips.items(), @cells.items()) }
+
+// The energy that the almonds owe for what they've put on since an earlier state.
+spec fn Market.crop_cost(self, earlier: Market) -> Int {
+  almond.growth(@almonds.items(), earlier.almonds.items()) * vigor_per_grain
+}
 
 pub fn Market.new(cells: [Cell], tips: [Tip], almonds: [Almond]) -> Market {
   Market {
@@ -85,7 +91,7 @@ pub fn Market.cut(edit self, from: u32, to: u32) {
 
 pub fn Market.step(edit self, light: Light) {
   spec before = (old self).cells.items()
-  claim @energy() <= old @energy() + sunshine(before, light)
+  claim @energy() + @crop_cost(old self) <= old @energy() + sunshine(before, light)
   claim every place, here in @cells.items() { news.knows_honestly(here, u32.wrap(place), before) }
   claim every here in @cells.items() { not here.is_on_sale or sunlight.is_shaded_root(here, light) }
 
@@ -94,8 +100,8 @@ pub fn Market.step(edit self, light: Light) {
 }
 
 fn Market.move_lumps(edit self, light: Light) {
-  claim only_purses_differ(@cells.items(), (old self).cells.items())
-  claim almond.shaded_roots_lose_nothing(@cells.items(), (old self).cells.items(), light)
+  claim almond.were_tended(@cells.items(), (old self).cells.items(), light)
+  claim @energy() + @crop_cost(old self) <= old @energy()
 
   @cells.edit_items((edit cells) => {
     @almonds.edit_items(
@@ -103,6 +109,8 @@ fn Market.move_lumps(edit self, light: Light) {
     )
     @pellets.edit_items((edit pellets) => fertilizer.dissolve(edit pellets, edit cells, @tick))
   })
+
+  proof ledger.only_sugar_is_burned(@cells.items(), (old self).cells.items())
 }
 
 // Every tip and every cell takes its turn.
