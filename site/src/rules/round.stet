@@ -56,7 +56,10 @@ pub inline fn Round.tip_after_meeting(self, k: Size) -> (Tip, Bool) {
 pub inline fn Round.cell_after_meeting(self, place: Size) -> Cell {
   spec was = @cells.get(place) else Cell {}
   spec visitor = @tips.get(@winner(place)) else Tip { at: 0 }
-  claim if was.is_root() { trade.was_paid(result.purse, was.purse, visitor.purse) }
+  claim if was.is_root() and result.purse.phosphorus < was.purse.phosphorus {
+    grains = was.purse.phosphorus - result.purse.phosphorus
+    trade.is_agreed(grains, result.purse.sugar - was.purse.sugar, was.purse, visitor.purse)
+  }
 
   if @tips.get(@winner(place)) is some(tip) and Int(tip.target()) == place {
     return @meeting(tip).cell

@@ -1,5 +1,6 @@
 // A fungal tip, and what it does when it has a cell's attention: grow, dig, trade or wake.
 import ./cell { Cell }
+import ./dealing
 import ./dice { Dice }
 import ./lattice { Heading, Stride, Way }
 import ./thread { Thread, vigor_per_grain }
@@ -10,7 +11,7 @@ pub const growth_cost = 3
 
 // A root with this much unsold sugar leaks enough of it to wake a spore.
 pub const brimming = 1000
-const first_meal = 40
+pub const first_meal = 40
 
 // A tip keeps this much sugar, which is enough to buy a full load at a sale. It spends that on an
 // old thread only if the thread is starving.
@@ -67,8 +68,9 @@ pub fn meet(edit tip: Tip, edit here: Cell, crowd: u32, edit dice: Dice) -> igno
       and trade.worth(tip.purse.sugar + on_growth, tip.purse.phosphorus) >= welfare(old tip.purse)
   }
 
-  // A root with no sugar can't be made worse off, but nothing may be taken from it for free.
-  claim if here.is_root() { trade.was_paid(here.purse, old here.purse, old tip.purse) }
+  // Whichever of them sells, it's at a rate between the ask and the bid.
+  claim dealing.is_fair_meeting(tip, old tip, here, old here)
+  claim if tip.purse.phosphorus != old tip.purse.phosphorus { result }
 
   tip.came = none
   if tip.errand == :spore { return stir(edit tip, edit here, edit dice) }

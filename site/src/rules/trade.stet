@@ -15,10 +15,20 @@ pub spec fn welfare(purse: Purse) -> Int { worth(purse.sugar, purse.phosphorus) 
 pub spec fn worth(sugar: Int, phosphorus: Int) -> Int { sugar * (phosphorus + reserve) }
 
 // The most sugar that it would give for one more grain of phosphorus.
-pub fn Purse.bid(self) -> u32 { u32(@sugar) / (u32(@phosphorus) + reserve + 1) }
+pub fn Purse.bid(self) -> u32 {
+  claim worth(@sugar - result, @phosphorus + 1) >= welfare(self)
+  claim worth(@sugar - result - 1, @phosphorus + 1) < welfare(self)
+
+  u32(@sugar) / (u32(@phosphorus) + reserve + 1)
+}
 
 // The least sugar that it would take for one grain of its phosphorus. Nothing is given away.
-pub fn Purse.ask(self) -> u32 { u32(@sugar) / (u32(@phosphorus) + reserve - 1) + 1 }
+pub fn Purse.ask(self) -> u32 {
+  claim worth(@sugar + result, @phosphorus - 1) > welfare(self)
+  claim worth(@sugar + result - 1, @phosphorus - 1) <= welfare(self)
+
+  u32(@sugar) / (u32(@phosphorus) + reserve - 1) + 1
+}
 
 // Sells one grain of phosphorus, at a rate halfway between the ask and the bid. Returns false if
 // there's no deal.
@@ -54,22 +64,33 @@ pub fn sell(edit seller: Purse, edit buyer: Purse) -> ignorable Bool {
   true
 }
 
-// Whether any phosphorus that a seller has lost was paid for, at no less than it asked for each
-// grain, and no more than the buyer bid.
-pub spec fn was_paid(seller: Purse, before: Purse, buyer: Purse) -> Bool {
-  (grains, pay) = (before.phosphorus - seller.phosphorus, seller.sugar - before.sugar)
-  grains <= 0 or (grains <= grains * before.ask() <= pay <= grains * buyer.bid())
+// Whether both sides accept this pay for so many grains. It's no less than the seller asks for that
+// many, and no more than the buyer bids, and it leaves neither worse off. No grains means no pay.
+pub spec fn is_agreed(grains: Int, pay: Int, seller: Purse, buyer: Purse) -> Bool {
+  0 <= grains <= grains * seller.ask() <= pay <= grains * buyer.bid()
+    and worth(seller.sugar + pay, seller.phosphorus - grains) >= welfare(seller)
+    and worth(buyer.sugar - pay, buyer.phosphorus + grains) >= welfare(buyer)
+}
+
+spec fn is_sale(seller: Purse, buyer: Purse, seller_was: Purse, buyer_was: Purse) -> Bool {
+  (grains, pay) = (seller_was.phosphorus - seller.phosphorus, seller.sugar - seller_was.sugar)
+  buyer.phosphorus == buyer_was.phosphorus + grains
+    and buyer.sugar == buyer_was.sugar - pay
+    and is_agreed(grains, pay, seller_was, buyer_was)
 }
 
 // Sells a grain at a time, so the rate moves as each side's scarcity does. Returns false if there's
 // no deal at all.
 pub fn sell_up_to(grains: u16, edit seller: Purse, edit buyer: Purse) -> Bool {
-  claim seller.phosphorus + buyer.phosphorus == old (seller.phosphorus + buyer.phosphorus)
-  claim seller.sugar + buyer.sugar == old (seller.sugar + buyer.sugar)
-  claim welfare(seller) >= welfare(old seller) and welfare(buyer) >= welfare(old buyer)
-  claim buyer.phosphorus >= old buyer.phosphorus and was_paid(seller, old seller, old buyer)
+  claim is_sale(seller, buyer, old seller, old buyer)
+  claim old seller.phosphorus - seller.phosphorus <= grains
+  claim result == (seller.phosphorus < old seller.phosphorus)
 
   for sold in 0..grains {
+    invariant seller.phosphorus == old seller.phosphorus - sold
+    invariant is_sale(seller, buyer, old seller, old buyer)
+    invariant seller.ask() >= old seller.ask() and buyer.bid() <= old buyer.bid()
+
     if not sell(edit seller, edit buyer) { return sold > 0 }
   }
 
