@@ -2,7 +2,9 @@
 // change it through the methods here, so its rules hold whatever they do.
 import gpu
 import ./almond { Almond, in_almonds }
+import ./audit
 import ./cell { Cell }
+import ./dealing
 import ./fertilizer { in_pellets, pellet_grains }
 import ./ledger { energy, phosphorus, sunshine }
 import ./lump { Lump }
@@ -48,6 +50,17 @@ spec fn Market.crop_cost(self, earlier: Market) -> Int {
   almond.growth(@almonds.items(), earlier.almonds.items()) * vigor_per_grain
 }
 
+// How things stood in the last tick, once the lumps had moved and before anyone met.
+spec fn Market.last_round(self) -> Round {
+  Round {
+    tips: @spare_tips.items(),
+    cells: @spare_cells.items(),
+    tickets: @tickets.items(),
+    crowds: @crowds.items(),
+    tick: u32.wrap(@tick - 1),
+  }
+}
+
 pub fn Market.new(cells: [Cell], tips: [Tip], almonds: [Almond]) -> Market {
   Market {
     cells: gpu.Buffer.of(cells),
@@ -91,9 +104,24 @@ pub fn Market.cut(edit self, from: u32, to: u32) {
 
 pub fn Market.step(edit self, light: Light) {
   spec before = (old self).cells.items()
+  spec tips_before = (old self).tips.items()
   claim @energy() + @crop_cost(old self) <= old @energy() + sunshine(before, light)
   claim every place, here in @cells.items() { news.knows_honestly(here, u32.wrap(place), before) }
   claim every here in @cells.items() { not here.is_on_sale or sunlight.is_shaded_root(here, light) }
+
+  // The crop is tended, and then the tips have a fair round.
+  claim almond.were_tended(@last_round().cells, before, light)
+  claim @last_round().tips == tips_before
+  claim audit.is_fair(@last_round(), @tips.items(), @cells.items(), light)
+
+  // Whatever counts as fair, nothing is taken for free from a tip or from a shaded tree's root.
+  claim every k, was in tips_before { dealing.was_not_robbed(@tips.items()[k], was, before) }
+  claim every place, was in before {
+    lost = was.purse.phosphorus - @cells.items()[place].purse.phosphorus
+    if lost > 0 and sunlight.is_shaded_root(was, light) {
+      dealing.found_a_buyer(lost, place, @tips.items(), tips_before)
+    }
+  }
 
   @move_lumps(light)
   @forage(light)
@@ -119,6 +147,8 @@ fn Market.forage(edit self, light: Light) {
   claim @energy() <= old @energy() + sunshine(before, light)
   claim every place, here in @cells.items() { news.knows_honestly(here, u32.wrap(place), before) }
   claim every here in @cells.items() { not here.is_on_sale or sunlight.is_shaded_root(here, light) }
+  claim @last_round().cells == before and @last_round().tips == (old self).tips.items()
+  claim audit.is_fair(@last_round(), @tips.items(), @cells.items(), light)
 
   queue_up(edit @tickets, edit @crowds, @tips, @tick)
   now = Round {
@@ -132,6 +162,7 @@ fn Market.forage(edit self, light: Light) {
   @spare_tips.each((k, edit tip) => { tip = now.next_tip(k, @roots.items()) })
   @spare_cells.each((place, edit here) => { here = now.next_cell(place, light) })
   proof ledger.balances(now, @roots.items(), light, @spare_tips.items(), @spare_cells.items())
+  proof audit.passes(now, @roots.items(), light, @spare_tips.items(), @spare_cells.items())
 
   swap(edit @tips, edit @spare_tips)
   swap(edit @cells, edit @spare_cells)

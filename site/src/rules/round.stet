@@ -1,14 +1,13 @@
 // One tick, as each tip and each cell sees it. They all work from how things stood before the tick,
 // so the GPU can run them at the same time.
 import ./cell { Cell }
+import ./dealing
 import ./dice { Dice }
 import ./news
 import ./spade
 import ./steering
 import ./sunlight { Light }
-import ./thread { vigor_per_grain }
-import ./tip { Tip, cell_energy, meet, tip_energy }
-import ./trade
+import ./tip { Tip, meet }
 
 // Many tips may want one cell, which attends to the one with the highest ticket. A ticket has its
 // tip's number in the low bits, and a random rank above them. Spores rank lowest.
@@ -54,13 +53,6 @@ pub inline fn Round.tip_after_meeting(self, k: Size) -> (Tip, Bool) {
 
 // A cell's half of its meeting, if it has one.
 pub inline fn Round.cell_after_meeting(self, place: Size) -> Cell {
-  spec was = @cells.get(place) else Cell {}
-  spec visitor = @tips.get(@winner(place)) else Tip { at: 0 }
-  claim if was.is_root() and result.purse.phosphorus < was.purse.phosphorus {
-    grains = was.purse.phosphorus - result.purse.phosphorus
-    trade.is_agreed(grains, result.purse.sugar - was.purse.sugar, was.purse, visitor.purse)
-  }
-
   if @tips.get(@winner(place)) is some(tip) and Int(tip.target()) == place {
     return @meeting(tip).cell
   }
@@ -70,7 +62,9 @@ pub inline fn Round.cell_after_meeting(self, place: Size) -> Cell {
 
 pub inline fn Round.next_tip(self, k: Size, roots: [u32]) -> Tip {
   spec met = @tip_after_meeting(k).0
-  claim result.purse.phosphorus == met.purse.phosphorus and tip_energy(result) <= tip_energy(met)
+  spec has_dealt = @tip_after_meeting(k).1
+  claim dealing.keeps_its_purse(result, met, @cells)
+  claim if has_dealt { result == met }
 
   (heard, is_busy) = @tip_after_meeting(k)
   var tip = heard, dice = Dice.new(u32.wrap(k), @tick *% 4 +% 2)
@@ -80,8 +74,7 @@ pub inline fn Round.next_tip(self, k: Size, roots: [u32]) -> Tip {
 
 pub inline fn Round.next_cell(self, place: Size, light: Light) -> Cell {
   spec met = @cell_after_meeting(place)
-  claim result.purse.phosphorus == met.purse.phosphorus and result.tree == met.tree
-  claim cell_energy(result) <= cell_energy(met) + sunlight.allowance(met, light) * vigor_per_grain
+  claim dealing.only_weathers(result, met, light)
   claim news.knows_honestly(result, u32.wrap(place), @cells)
   claim if result.is_on_sale { sunlight.is_shaded_root(result, light) }
 

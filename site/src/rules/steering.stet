@@ -1,5 +1,6 @@
 // Where a tip goes next. It knows only the news in its own cell, and the feel of the soil nearby.
 import ./cell { Cell, News }
+import ./dealing
 import ./dice { Dice }
 import ./lattice { Heading, Spot, Way }
 import ./tip { Errand, Tip, full_load, growth_cost }
@@ -17,7 +18,7 @@ pub spec fn keeps_to_threads(from: u32, to: Tip, cells: [Cell]) -> Bool {
 
 // `roots` lists the cells that have a root in them.
 pub inline fn steer(edit tip: Tip, cells: [Cell], roots: [u32], edit dice: Dice) {
-  claim tip.purse.phosphorus == old tip.purse.phosphorus and tip.purse.sugar <= old tip.purse.sugar
+  claim dealing.keeps_its_purse(tip, old tip, cells)
   claim keeps_to_threads(old tip.at, tip, cells) or (tip.errand == :spore and tip.purse == Purse {})
 
   came = tip.came.take()
