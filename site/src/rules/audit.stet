@@ -2,6 +2,7 @@
 // this runs.
 import ./cell { Cell }
 import ./dealing
+import ./growing
 import ./round { Meeting, Round }
 import ./sunlight { Light }
 import ./tip { Tip }
@@ -44,4 +45,5 @@ pub proof fn passes(now: Round, roots: [u32], light: Light, tips: [Tip], cells: 
   require every k, tip in tips { tip == now.next_tip(k, roots) }
   require every place, here in cells { here == now.next_cell(place, light) }
   claim is_fair(now, tips, cells, light)
+  claim growing.all_is_paid_for(cells, now.cells, tips, now.tips)
 }

@@ -6,6 +6,7 @@ import ./audit
 import ./cell { Cell }
 import ./dealing
 import ./fertilizer { in_pellets, pellet_grains }
+import ./growing
 import ./ledger { energy, phosphorus, sunshine }
 import ./lump { Lump }
 import ./news
@@ -106,6 +107,8 @@ pub fn Market.step(edit self, light: Light) {
   spec before = (old self).cells.items()
   spec tips_before = (old self).tips.items()
   claim @energy() + @crop_cost(old self) <= old @energy() + sunshine(before, light)
+  claim growing.all_is_paid_for(@cells.items(), before, @tips.items(), tips_before)
+
   claim every place, here in @cells.items() { news.knows_honestly(here, u32.wrap(place), before) }
   claim every here in @cells.items() { not here.is_on_sale or sunlight.is_shaded_root(here, light) }
 
@@ -144,10 +147,13 @@ fn Market.move_lumps(edit self, light: Light) {
 // Every tip and every cell takes its turn.
 fn Market.forage(edit self, light: Light) {
   spec before = (old self).cells.items()
+  spec tips_before = (old self).tips.items()
   claim @energy() <= old @energy() + sunshine(before, light)
+  claim growing.all_is_paid_for(@cells.items(), before, @tips.items(), tips_before)
+
   claim every place, here in @cells.items() { news.knows_honestly(here, u32.wrap(place), before) }
   claim every here in @cells.items() { not here.is_on_sale or sunlight.is_shaded_root(here, light) }
-  claim @last_round().cells == before and @last_round().tips == (old self).tips.items()
+  claim @last_round().cells == before and @last_round().tips == tips_before
   claim audit.is_fair(@last_round(), @tips.items(), @cells.items(), light)
 
   queue_up(edit @tickets, edit @crowds, @tips, @tick)

@@ -3,6 +3,7 @@
 import ./cell { Cell }
 import ./dealing
 import ./dice { Dice }
+import ./growing
 import ./news
 import ./spade
 import ./steering
@@ -75,6 +76,8 @@ pub inline fn Round.next_tip(self, k: Size, roots: [u32]) -> Tip {
 pub inline fn Round.next_cell(self, place: Size, light: Light) -> Cell {
   spec met = @cell_after_meeting(place)
   claim dealing.only_weathers(result, met, light)
+  claim growing.nothing_is_new(result, met)
+  claim growing.has_no_dead_tie(result, u32.wrap(place), @cells)
   claim news.knows_honestly(result, u32.wrap(place), @cells)
   claim if result.is_on_sale { sunlight.is_shaded_root(result, light) }
 

@@ -2,6 +2,7 @@
 import ./cell { Cell }
 import ./dealing
 import ./dice { Dice }
+import ./growing
 import ./lattice { Heading, Stride, Way }
 import ./thread { Thread, vigor_per_grain }
 import ./trade { Purse, welfare }
@@ -60,6 +61,9 @@ pub fn meet(edit tip: Tip, edit here: Cell, crowd: u32, edit dice: Dice) -> igno
   claim if here.thread.stem != old here.thread.stem or here.thread.graft != old here.thread.graft {
     here.thread.vigor == old here.thread.vigor + growth_cost * vigor_per_grain
   }
+
+  claim growing.nothing_is_new(here, old here)
+    or (result and growing.paid_for(tip, old tip, here, old here))
 
   // Neither a root nor a tip is ever the worse for their dealings with each other.
   claim if here.is_root() and old tip.errand != :spore {
