@@ -47,3 +47,11 @@ pub proof fn passes(now: Round, roots: [u32], light: Light, tips: [Tip], cells: 
   claim is_fair(now, tips, cells, light)
   claim growing.all_is_paid_for(cells, now.cells, tips, now.tips)
 }
+
+pub proof fn roots_are_paid(now: Round, tips: [Tip], cells: [Cell], light: Light) {
+  require is_fair(now, tips, cells, light)
+  claim every place, was in now.cells {
+    lost = was.purse.phosphorus - cells[place].purse.phosphorus
+    if lost > 0 and was.is_root() { dealing.found_a_buyer(lost, place, tips, now.tips) }
+  }
+}

@@ -1,5 +1,6 @@
 // One cell of soil, and the news that it posts.
 import ./dice { Dice }
+import ./hearsay
 import ./lattice { Way }
 import ./thread { Thread }
 import ./trade { Purse }
@@ -40,11 +41,21 @@ const hush = 12_000
 
 // The strength of the news that starts here, for sellers.
 pub fn Cell.posted_demand(self) -> u16 {
+  claim result == hearsay.own_demand(self)
+
+  // Nobody is called to a buyer that couldn't pay for a grain.
+  claim if result > 0 { @tree is not none and @purse.sugar > @purse.phosphorus }
+
   if @is_root() { loudness(@purse.bid()) } else { 0 }
 }
 
 // The same for fetchers. A find sounds poorer the more tips there are to share it.
 pub fn Cell.posted_supply(self) -> u16 {
+  claim result == hearsay.own_supply(self)
+
+  // Nobody is called to an empty cell.
+  claim if result > 0 { @purse.phosphorus > 0 }
+
   if @is_root() and @purse.ask() > bargain_price { return 0 }
   (grains, sharers) = (u32(@purse.phosphorus), 4 + u32(@crowd))
   if @is_on_sale { return loudness(grains * sale_boast / sharers) }

@@ -7,9 +7,9 @@ import ./cell { Cell }
 import ./dealing
 import ./fertilizer { in_pellets, pellet_grains }
 import ./growing
+import ./hearsay
 import ./ledger { energy, phosphorus, sunshine }
 import ./lump { Lump }
-import ./news
 import ./round { Round }
 import ./spade
 import ./sunlight { Light }
@@ -108,8 +108,7 @@ pub fn Market.step(edit self, light: Light) {
   spec tips_before = (old self).tips.items()
   claim @energy() + @crop_cost(old self) <= old @energy() + sunshine(before, light)
   claim growing.all_is_paid_for(@cells.items(), before, @tips.items(), tips_before)
-
-  claim every place, here in @cells.items() { news.knows_honestly(here, u32.wrap(place), before) }
+  claim hearsay.has_spread(@cells.items(), before)
   claim every here in @cells.items() { not here.is_on_sale or sunlight.is_shaded_root(here, light) }
 
   // The crop is tended, and then the tips have a fair round.
@@ -128,6 +127,7 @@ pub fn Market.step(edit self, light: Light) {
 
   @move_lumps(light)
   @forage(light)
+  proof audit.roots_are_paid(@last_round(), @tips.items(), @cells.items(), light)
 }
 
 fn Market.move_lumps(edit self, light: Light) {
@@ -150,8 +150,7 @@ fn Market.forage(edit self, light: Light) {
   spec tips_before = (old self).tips.items()
   claim @energy() <= old @energy() + sunshine(before, light)
   claim growing.all_is_paid_for(@cells.items(), before, @tips.items(), tips_before)
-
-  claim every place, here in @cells.items() { news.knows_honestly(here, u32.wrap(place), before) }
+  claim hearsay.has_spread(@cells.items(), before)
   claim every here in @cells.items() { not here.is_on_sale or sunlight.is_shaded_root(here, light) }
   claim @last_round().cells == before and @last_round().tips == tips_before
   claim audit.is_fair(@last_round(), @tips.items(), @cells.items(), light)

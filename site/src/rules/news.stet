@@ -1,27 +1,13 @@
 // How news of prices spreads: one cell a tick, along connected threads only, fading as it goes.
 import ./cell { Cell, News }
+import ./hearsay
 import ./lattice { Way }
 import ./thread { Thread }
 
-// Whether a cell at `place` has come by all of its news honestly. Each piece is either its own, or
-// is fainter than what a neighbor knew, and a living thread joins the two.
-pub spec fn knows_honestly(here: Cell, place: u32, before: [Cell]) -> Bool {
-  was_passed_on(here, place, before, c => c.demand)
-    and was_passed_on(here, place, before, c => c.supply)
-    and was_passed_on(here, place, before, c => c.frontier)
-    and (here.demand.from is not none or here.demand.strength <= here.posted_demand())
-    and (here.supply.from is not none or here.supply.strength <= here.posted_supply())
-}
-
-spec fn was_passed_on(here: Cell, place: u32, before: [Cell], topic: fn(Cell) -> News) -> Bool {
-  way = topic(here).from else return here.thread.is_alive() or topic(here).strength == 0
-  teller = cell.at(before, lattice.neighbor(place, way))
-  here.thread.is_joined(teller.thread, way) and topic(here).strength < topic(teller).strength
-}
-
 // Brings a cell's news up to date from its neighbors, as they were a tick ago.
 pub inline fn listen(edit here: Cell, place: u32, before: [Cell]) {
-  claim knows_honestly(here, place, before)
+  claim hearsay.knows_honestly(here, old here, place, before)
+  claim every way: Way { hearsay.has_heard(here, place, way, before) }
   claim here.purse == old here.purse and here.tree == old here.tree
   claim here.thread.vigor == old here.thread.vigor
   claim here.thread.stem is none or here.thread.stem == old here.thread.stem
@@ -41,7 +27,12 @@ pub inline fn listen(edit here: Cell, place: u32, before: [Cell]) {
   here.supply = News { strength: here.posted_supply() }
 
   var joints: u8 = 0
-  for way in lattice.ways {
+  for done, way in lattice.ways {
+    invariant hearsay.knows_honestly(here, old here, place, before)
+    invariant every earlier: Way {
+      earlier >= done or hearsay.has_heard(here, place, earlier, before)
+    }
+
     other = cell.at(before, lattice.neighbor(place, way))
     if not here.thread.is_joined(other.thread, way) { continue }
     loss = fading(here.thread, way)

@@ -4,11 +4,13 @@ import ./cell { Cell }
 import ./dealing
 import ./dice { Dice }
 import ./growing
+import ./hearsay
 import ./news
 import ./spade
 import ./steering
 import ./sunlight { Light }
 import ./tip { Tip, meet }
+import ./lattice { Way }
 
 // Many tips may want one cell, which attends to the one with the highest ticket. A ticket has its
 // tip's number in the low bits, and a random rank above them. Spores rank lowest.
@@ -78,7 +80,8 @@ pub inline fn Round.next_cell(self, place: Size, light: Light) -> Cell {
   claim dealing.only_weathers(result, met, light)
   claim growing.nothing_is_new(result, met)
   claim growing.has_no_dead_tie(result, u32.wrap(place), @cells)
-  claim news.knows_honestly(result, u32.wrap(place), @cells)
+  claim hearsay.knows_honestly(result, @cells.get(place) else Cell {}, u32.wrap(place), @cells)
+  claim every way: Way { hearsay.has_heard(result, u32.wrap(place), way, @cells) }
   claim if result.is_on_sale { sunlight.is_shaded_root(result, light) }
 
   var here = @cell_after_meeting(place), dice = Dice.new(u32.wrap(place), @tick *% 4 +% 3)

@@ -2,6 +2,7 @@
 import ./cell { Cell, News }
 import ./dealing
 import ./dice { Dice }
+import ./hearsay
 import ./lattice { Heading, Spot, Way }
 import ./tip { Errand, Tip, full_load, growth_cost }
 import ./trade { Purse }
@@ -13,7 +14,7 @@ const rich_soil = 8
 pub spec fn keeps_to_threads(from: u32, to: Tip, cells: [Cell]) -> Bool {
   way = to.came else return to.at == from
   to.at == lattice.neighbor(from, way)
-    and cell.at(cells, from).thread.is_joined(cell.at(cells, to.at).thread, way)
+    and hearsay.are_connected(cell.at(cells, from), cell.at(cells, to.at), way)
 }
 
 // `roots` lists the cells that have a root in them.
