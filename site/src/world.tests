@@ -1,3 +1,5 @@
+import ./rules/lattice
+
 fn bids_of(world: World, tree: TreeId) -> Int {
   world.market.cells.items().sum(here => if here.tree == tree { Int(here.purse.bid()) } else { 0 })
 }
@@ -25,4 +27,14 @@ test "every season's orchard starts with all of its tips on living threads" {
   cells = world.market.cells.items()
   expect world.market.tips.size == 100_000
   expect world.market.tips.items().all(tip => cells[Int(tip.at)].thread.is_alive())
+}
+
+test "every season's orchard starts with bare margins, which the proofs take from there" {
+  world = World.new(each(1..=8))
+  expect world.market.tips.items().all(tip => tip.reaching is none)
+  for row in world.market.cells.items().chunks(lattice.width) {
+    expect [row[0], row[lattice.width - 1]].all(
+      here => not here.is_root() and here.thread.vigor == 0
+    )
+  }
 }

@@ -4,6 +4,7 @@ import ./cell { Cell }
 import ./dealing
 import ./growing
 import ./round { Meeting, Round }
+import ./steering
 import ./sunlight { Light }
 import ./tip { Tip }
 
@@ -46,6 +47,11 @@ pub proof fn passes(now: Round, roots: [u32], light: Light, tips: [Tip], cells: 
   require every place, here in cells { here == now.next_cell(place, light) }
   claim is_fair(now, tips, cells, light)
   claim growing.all_is_paid_for(cells, now.cells, tips, now.tips)
+  claim if growing.keeps_off_the_margins(now.cells, now.tips) {
+    growing.keeps_off_the_margins(cells, tips)
+  }
+
+  claim every k, was in now.tips { steering.has_no_shortcut(tips[k], was, now.cells) }
 }
 
 pub proof fn roots_are_paid(now: Round, tips: [Tip], cells: [Cell], light: Light) {

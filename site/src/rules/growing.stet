@@ -53,3 +53,16 @@ pub spec fn paid_for(tip: Tip, tip_was: Tip, here: Cell, was: Cell) -> Bool {
 spec fn woke(tip: Tip, was: Tip) -> Bool {
   was.errand == :spore and tip.purse.sugar == was.purse.sugar + first_meal - growth_cost
 }
+
+// Whether the first and last columns have no root and no thread, and no tip is reaching into them.
+// A thread there could join the end of one row to the start of the next.
+pub spec fn keeps_off_the_margins(cells: [Cell], tips: [Tip]) -> Bool {
+  (every place: u32 {
+    here = cell.at(cells, place)
+    if lattice.is_margin(place) { here.tree is none and here.thread.vigor == 0 }
+  }) and every tip in tips { reaches_inside(tip) }
+}
+
+pub spec fn reaches_inside(tip: Tip) -> Bool {
+  tip.reaching is none or not lattice.is_margin(tip.target())
+}

@@ -64,3 +64,13 @@ fn way_to(x: i32, y: i32) -> Way {
 
   if x < 0 { 5 } else if x == 0 { 6 } else { 7 }
 }
+
+// Off the margins, a cell's neighbor really does touch it, and the opposite way leads back.
+pub proof fn neighbors_touch(cell: u32, way: Way) {
+  require not is_margin(cell), 0 < row_of(cell) < 1_000_000
+
+  spec other = neighbor(cell, way)
+  claim -1 <= column_of(other) - column_of(cell) <= 1 and -1 <= row_of(other) - row_of(cell) <= 1
+  claim other != cell
+  claim neighbor(other, Way((way + 4) % 8)) == cell
+}

@@ -12,6 +12,7 @@ import ./ledger { energy, phosphorus, sunshine }
 import ./lump { Lump }
 import ./round { Round }
 import ./spade
+import ./steering
 import ./sunlight { Light }
 import ./thread { vigor_per_grain }
 import ./tip { Tip }
@@ -36,6 +37,18 @@ pub type Market {
   // Nothing but a tick's sunshine adds to the sugar and the growth that sugar has paid for.
   claim every method except [step, forage] { @energy() <= old @energy() }
 
+  // Between ticks there's no trade, growth or news. A thread can be cut, and that's all.
+  claim every method except [step, forage, move_lumps] {
+    spade.at_most_dug(@cells.items(), (old self).cells.items())
+      and @tips.items() == (old self).tips.items()
+      and @almonds.items() == (old self).almonds.items()
+  }
+
+  // If nothing is growing at the edge of the soil, nothing ever will.
+  claim every method {
+    @keeps_off_the_margins() or not (old self).keeps_off_the_margins()
+  }
+
   claim @spare_cells.size == @cells.size and @spare_tips.size == @tips.size
   claim @next_pellet < @pellets.size
 
@@ -45,6 +58,10 @@ spec fn Market.phosphorus(self) -> Int {
 }
 
 spec fn Market.energy(self) -> Int { energy(@tips.items(), @cells.items()) }
+
+spec fn Market.keeps_off_the_margins(self) -> Bool {
+  growing.keeps_off_the_margins(@cells.items(), @tips.items())
+}
 
 // The energy that the almonds owe for what they've put on since an earlier state.
 spec fn Market.crop_cost(self, earlier: Market) -> Int {
@@ -80,6 +97,7 @@ pub fn Market.new(cells: [Cell], tips: [Tip], almonds: [Almond]) -> Market {
 pub fn Market.sprinkle(edit self, bed: u32) {
   claim old @phosphorus() <= @phosphorus() <= old @phosphorus() + pellet_grains
   claim if old @phosphorus() < 4_000_000_000 { @phosphorus() == old @phosphorus() + pellet_grains }
+  claim @cells.items() == (old self).cells.items()
 
   slot = @next_pellet
   spec before = @pellets.items()
@@ -95,7 +113,15 @@ pub fn Market.sprinkle(edit self, bed: u32) {
 
 // Cuts every thread on the straight line between two cells.
 pub fn Market.cut(edit self, from: u32, to: u32) {
-  spec before = @cells.items()
+  spec before = (old self).cells.items()
+  claim every place, here in @cells.items() {
+    if spade.is_in_the_way(u32.wrap(place), from, to) {
+      here.thread.vigor == 0 and here.trench == spade.depth
+    } else {
+      here == before[place]
+    }
+  }
+
   @cells.each((place, edit here) => {
     if spade.is_in_the_way(u32.wrap(place), from, to) { spade.dig(edit here) }
   })
@@ -109,6 +135,7 @@ pub fn Market.step(edit self, light: Light) {
   claim @energy() + @crop_cost(old self) <= old @energy() + sunshine(before, light)
   claim growing.all_is_paid_for(@cells.items(), before, @tips.items(), tips_before)
   claim hearsay.has_spread(@cells.items(), before)
+  claim every k, was in tips_before { steering.has_no_shortcut(@tips.items()[k], was, before) }
   claim every here in @cells.items() { not here.is_on_sale or sunlight.is_shaded_root(here, light) }
 
   // The crop is tended, and then the tips have a fair round.
@@ -151,6 +178,7 @@ fn Market.forage(edit self, light: Light) {
   claim @energy() <= old @energy() + sunshine(before, light)
   claim growing.all_is_paid_for(@cells.items(), before, @tips.items(), tips_before)
   claim hearsay.has_spread(@cells.items(), before)
+  claim every k, was in tips_before { steering.has_no_shortcut(@tips.items()[k], was, before) }
   claim every here in @cells.items() { not here.is_on_sale or sunlight.is_shaded_root(here, light) }
   claim @last_round().cells == before and @last_round().tips == tips_before
   claim audit.is_fair(@last_round(), @tips.items(), @cells.items(), light)

@@ -1,6 +1,7 @@
 // The gardener's spade, which leaves a trench that no thread can cross until it has filled in.
 import ./cell { Cell }
 import ./lattice { column_of, row_of }
+import ./thread { Thread }
 
 const half_width = 2
 
@@ -22,6 +23,14 @@ inline fn offset(from: u32, to: u32) -> (Int, Int) {
   (Int(column_of(to)) - column_of(from), Int(row_of(to) % 4096) - row_of(from) % 4096)
 }
 
+// Whether each cell is as it was, or has only lost its thread to a trench.
+pub spec fn at_most_dug(cells: [Cell], before: [Cell]) -> Bool {
+  cells.size == before.size and every k, was in before {
+    cells[k] == was
+      or cells[k] == Cell { ..was, trench: depth, thread: Thread { ..was.thread, vigor: 0 } }
+  }
+}
+
 pub fn dig(edit here: Cell) { (here.trench, here.thread.vigor) = (depth, 0) }
 
 pub fn fill_in(edit here: Cell, tick: u32) {
@@ -34,4 +43,25 @@ test "a cut is five cells wide, and stops at its ends" {
   expect is_in_the_way(lattice.cell_at(120, 52), from, to)
   expect not is_in_the_way(lattice.cell_at(120, 53), from, to)
   expect not is_in_the_way(lattice.cell_at(143, 50), from, to)
+}
+
+test "a cut from the top of a bed to the bottom leaves no gap, at any slant" (top: u8, bottom: u8) {
+  rows = 30
+  (from, to) = (lattice.cell_at(u32(top) + 10, 0), lattice.cell_at(u32(bottom) + 10, u32(rows - 1)))
+
+  // Nothing that spreads from the west side may get to the east side.
+  var reached = Set.of([(0, 0)]), waiting: List<(Int, Int)> = [(0, 0)]
+  while waiting.pop() is some((column, row)) {
+    expect column < 275
+    for x in max(column - 1, 0)..=column + 1 {
+      for y in max(row - 1, 0)..=min(row + 1, rows - 1) {
+        if reached.has((x, y)) or is_in_the_way(lattice.cell_at(u32(x), u32(y)), from, to) {
+          continue
+        }
+
+        reached.add((x, y))
+        waiting.push((x, y))
+      }
+    }
+  }
 }

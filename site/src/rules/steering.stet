@@ -2,6 +2,7 @@
 import ./cell { Cell, News }
 import ./dealing
 import ./dice { Dice }
+import ./growing
 import ./hearsay
 import ./lattice { Heading, Spot, Way }
 import ./tip { Errand, Tip, full_load, growth_cost }
@@ -17,10 +18,20 @@ pub spec fn keeps_to_threads(from: u32, to: Tip, cells: [Cell]) -> Bool {
     and hearsay.are_connected(cell.at(cells, from), cell.at(cells, to.at), way)
 }
 
+// Whether a tip has spent a whole tick on the threads, or on growing one, unless it's an empty
+// spore.
+pub spec fn has_no_shortcut(tip: Tip, was: Tip, cells: [Cell]) -> Bool {
+  has_grown = tip.at == was.target() and tip.purse.sugar == was.purse.sugar - growth_cost
+  keeps_to_threads(was.at, tip, cells)
+    or has_grown
+    or (tip.errand == :spore and tip.purse == Purse {})
+}
+
 // `roots` lists the cells that have a root in them.
 pub inline fn steer(edit tip: Tip, cells: [Cell], roots: [u32], edit dice: Dice) {
   claim dealing.keeps_its_purse(tip, old tip, cells)
   claim keeps_to_threads(old tip.at, tip, cells) or (tip.errand == :spore and tip.purse == Purse {})
+  claim growing.reaches_inside(tip)
 
   came = tip.came.take()
   tip.reaching = none
