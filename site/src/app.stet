@@ -16,6 +16,9 @@ import ./world { World, ticks_per_second }
 
 const census_seconds = 0.5
 
+// No handler or task has another way to add phosphorus.
+claim never uses World.sprinkle except [do_the_gardening]
+
 var has_gpu: Bool? = none
 var listener = shortcuts.Listener()
 
@@ -80,6 +83,13 @@ const handful = 10
 const pellets_per_second = 60.0
 
 fn do_the_gardening(edit world: World, seconds: F64) {
+  // It sprinkles at most once, and only along a stroke that the gardener has made.
+  claim World.sprinkle.calls.size <= 1
+  claim before World.sprinkle(_, from, to, _) {
+    last garden.take_stroke returned some(stroke)
+      and identical((from, to), (stroke.from, stroke.to))
+  }
+
   world.move_awnings(garden.shaded, F32(seconds))
   stroke = garden.take_stroke() else return
   poured = (seconds * pellets_per_second + F64(Random.below(100)) / 100.0).to_int_clamped(0, 20)

@@ -23,6 +23,10 @@ pub type World {
   pub readonly shade: [F32; tree_count] = [0; tree_count],
   pub readonly added: Int = 0,
 }
+  // Only sprinkling adds phosphorus.
+  claim every method except [sprinkle] {
+    @market.phosphorus() == old @market.phosphorus() and @added == old @added
+  }
 
 pub fn World.new(seed: Int) -> World {
   var rng = random.new(seed), roots = List<Limb>(), crowns = List<Limb>()
@@ -58,6 +62,12 @@ pub fn World.move_awnings(edit self, shaded: [Bool; tree_count], seconds: F32) {
 
 // Scatters pellets along a line. Any that miss the soil stay in the sack.
 pub fn World.sprinkle(edit self, from: Vec2, to: Vec2, pellets: Int) {
+  claim @added >= old @added and @added - old @added <= max(pellets, 0) * pellet_grains
+  claim @added == old @added or @added < sack + pellet_grains
+  claim if old @market.phosphorus() - old @added < 3_000_000_000 {
+    @market.phosphorus() - old @market.phosphorus() == @added - old @added
+  }
+
   for k in 0..pellets {
     seed = @added + k
     scatter = direction(shading.random(seed) * 99) * (shading.random(-seed) * 7)

@@ -52,7 +52,7 @@ pub type Market {
   claim @spare_cells.size == @cells.size and @spare_tips.size == @tips.size
   claim @next_pellet < @pellets.size
 
-spec fn Market.phosphorus(self) -> Int {
+pub spec fn Market.phosphorus(self) -> Int {
   in_lumps = in_almonds(@almonds.items()) + in_pellets(@pellets.items())
   phosphorus(@tips.items(), @cells.items()) + in_lumps
 }
