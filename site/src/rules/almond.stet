@@ -81,6 +81,7 @@ inline fn tend_in_order(
   light: Light,
   tick: u32,
 ) {
+  claim never panics
   claim in_almonds(almonds) + buried(cells) == in_almonds(old almonds) + buried(old cells)
   claim were_tended(cells, old cells, light)
   claim growth(almonds, old almonds) <= cell.sugar(old cells) - cell.sugar(cells)

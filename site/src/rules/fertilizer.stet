@@ -27,6 +27,7 @@ pub fn dissolve(edit pellets: [Lump], edit cells: [Cell], tick: u32) {
 }
 
 inline fn dissolve_in_order(edit pellets: [Lump], edit cells: [Cell], tick: u32) {
+  claim never panics
   claim in_pellets(pellets) + buried(cells) == in_pellets(old pellets) + buried(old cells)
   claim only_soil_gains(cells, old cells)
 

@@ -17,6 +17,8 @@ import ./lattice { Way }
 pub const most_tips = 1 << 17
 
 pub fn ticket(k: u32, tip: Tip, tick: u32) -> u32 {
+  claim never panics
+
   var dice = Dice.new(k, tick *% 4)
   rank = if tip.errand == :spore { 1 + dice.below(1024) } else { 2048 + dice.below(16_384) }
   rank * most_tips + k % most_tips
@@ -66,6 +68,7 @@ pub inline fn Round.cell_after_meeting(self, place: Size) -> Cell {
 pub inline fn Round.next_tip(self, k: Size, roots: [u32]) -> Tip {
   spec met = @tip_after_meeting(k).0
   spec has_dealt = @tip_after_meeting(k).1
+  claim never panics
   claim dealing.keeps_its_purse(result, met, @cells)
   claim if has_dealt { result == met }
 
@@ -77,6 +80,7 @@ pub inline fn Round.next_tip(self, k: Size, roots: [u32]) -> Tip {
 
 pub inline fn Round.next_cell(self, place: Size, light: Light) -> Cell {
   spec met = @cell_after_meeting(place)
+  claim never panics
   claim dealing.only_weathers(result, met, light)
   claim growing.nothing_is_new(result, met)
   claim growing.has_no_dead_tie(result, u32.wrap(place), @cells)

@@ -11,6 +11,8 @@ const ticks_per_depth = 4
 
 // Whether a cell is near the straight line between two others.
 pub fn is_in_the_way(place: u32, from: u32, to: u32) -> Bool {
+  claim never panics
+
   (x, y) = offset(from, place)
   (run, rise) = offset(from, to)
   length_squared = max(run * run + rise * rise, 1)
