@@ -1,4 +1,5 @@
 import ./rules/lattice
+import ./rules/round
 
 fn bids_of(world: World, tree: TreeId) -> Int {
   world.market.cells.items().sum(here => if here.tree == tree { Int(here.purse.bid()) } else { 0 })
@@ -25,7 +26,7 @@ test "only the pellets that land in the soil are counted" {
 test "every season's orchard starts with all of its tips on living threads" {
   world = World.new(each(1..=8))
   cells = world.market.cells.items()
-  expect world.market.tips.size == 100_000
+  expect world.market.tips.size == 100_000 <= round.most_tips
   expect world.market.tips.items().all(tip => cells[Int(tip.at)].thread.is_alive())
 }
 

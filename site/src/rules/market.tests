@@ -1,5 +1,7 @@
-import ./cell { TreeId }
-import ./lattice { cell_at }
+import ./cell { News, TreeId }
+import ./dice { Dice }
+import ./lattice { Spot, Stride, Way, cell_at }
+import ./thread { Thread }
 import ./trade { Purse }
 
 const rows = 24
@@ -77,4 +79,89 @@ test "a trench keeps threads and news from crossing, until it fills in" {
 
 fn beyond_the_trench(market: Market) -> List<Cell> {
   market.cells.items().chunks(lattice.width).list().flat_map(row => row[108..])
+}
+
+fn steered(take tip: Tip, cells: [Cell], roots: [u32], seed: u32) -> Tip {
+  var dice = Dice.new(seed, 0)
+  steering.steer(edit tip, cells, roots, edit dice)
+  tip
+}
+
+// The same cell, but with other news, and other prices if it's a root.
+fn with_rumors(take here: Cell, edit dice: Dice) -> Cell {
+  rumor = News { strength: u16.wrap(dice.roll()), from: Way(dice.below(8)) }
+  (here.demand, here.supply, here.frontier) = (rumor, rumor, rumor)
+  if here.is_root() {
+    here.purse = Purse { sugar: u16(dice.below(1300)), phosphorus: u16(dice.below(100)) }
+    here.is_on_sale = dice.one_in(2)
+  }
+
+  here
+}
+
+test "a tip steers by no news or price but what's in its own cell" {
+  set_time_limit(2m)
+  var market = seedbed(), dice = Dice.new(0, 0)
+  for _ in 0..10 {
+    run(edit market, 30)
+    (cells, roots) = (market.cells.items(), market.roots.items())
+    var others = List<Cell>()
+    for here in cells { others.push(with_rumors(here, edit dice)) }
+    for tip in market.tips.items() {
+      (place, seed) = (Int(tip.at), dice.roll())
+      rumored = replace(edit others[place], cells[place])
+      expect steered(tip, others, roots, seed) == steered(tip, cells, roots, seed)
+      others[place] = rumored
+    }
+  }
+}
+
+const middle = cell_at(10, 1)
+
+// A bed in which the middle cell is given, and each of its neighbors has a thread.
+fn crowded_around(here: Cell, tips: [Tip]) -> Market {
+  var cells = List.filled(lattice.width * 3, Cell {})
+  for way in lattice.ways {
+    cells[Int(lattice.neighbor(middle, way))] = Cell {
+      thread: Thread { vigor: 9000 },
+      demand: News { strength: 900 },
+    }
+  }
+
+  cells[Int(middle)] = here
+  Market.new(cells, tips, [])
+}
+
+test "when many tips sell to one root at once, it pays just one, and a spore doesn't push in" {
+  root = Cell { tree: TreeId(0), purse: Purse { sugar: 1300 }, thread: Thread { vigor: 9000 } }
+  seller = Tip { at: middle, errand: :sell, purse: Purse { phosphorus: 4 } }
+  tips = List.filled_by(60, k => if k % 6 == 3 { seller } else { Tip { at: middle } })
+  var market = crowded_around(root, tips)
+  market.step(sunlight.full_sun)
+
+  // The four grains go for 50, 46, 44 and 42, and then the sun adds 10. The toll is 6 or 7.
+  after = market.cells.items()[Int(middle)]
+  expect after.purse == Purse { sugar: 1300 - 182 + 10, phosphorus: 4 } and after.crowd == 10
+  paid = market.tips.items().filter(tip => tip.purse.sugar > 0)
+  expect paid.size == 1 and paid[0].purse.phosphorus == 0
+  expect 182 - 7 <= paid[0].purse.sugar <= 182 - 6
+}
+
+test "when tips grow into one cell from every side at once, just one pays and is connected" {
+  scouts = lattice.ways.map(way => Tip {
+    at: lattice.neighbor(middle, way),
+    errand: :scout,
+    purse: Purse { sugar: 10 },
+    reaching: Stride { way: lattice.opposite(way), spot: Spot {} },
+  })
+
+  var market = crowded_around(Cell {}, scouts)
+  market.step(sunlight.full_sun)
+  grown = market.cells.items()[Int(middle)].thread
+  expect grown.is_alive() and grown.graft is none
+  for way in lattice.ways {
+    tip = market.tips.items()[Int(way)]
+    expect (tip.at == middle, tip.purse.sugar)
+      == if grown.stem == way { (true, 7) } else { (false, 10) }
+  }
 }
