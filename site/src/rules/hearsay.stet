@@ -88,3 +88,12 @@ spec fn volume(amount: Int) -> Int {
     25_000 + 40_000 * min(amount, 1000) / (min(amount, 1000) + 12)
   }
 }
+
+pub proof fn ignores_old_purses(cells: [Cell], tended: [Cell], before: [Cell]) {
+  require has_spread(cells, tended), tended.size == before.size
+  require every k, was in before {
+    tended[k] == Cell { ..was, purse: tended[k].purse, is_on_sale: tended[k].is_on_sale }
+  }
+
+  claim has_spread(cells, before)
+}

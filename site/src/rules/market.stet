@@ -154,6 +154,7 @@ pub fn Market.step(edit self, light: Light) {
 
   @move_lumps(light)
   @forage(light)
+  proof hearsay.ignores_old_purses(@cells.items(), @last_round().cells, before)
   proof audit.roots_are_paid(@last_round(), @tips.items(), @cells.items(), light)
 }
 

@@ -1,5 +1,6 @@
 // How news of prices spreads: one cell a tick, along connected threads only, fading as it goes.
 import ./cell { Cell, News }
+import ./growing
 import ./hearsay
 import ./lattice { Way }
 import ./thread { Thread }
@@ -8,6 +9,7 @@ import ./thread { Thread }
 pub inline fn listen(edit here: Cell, place: u32, before: [Cell]) {
   claim hearsay.knows_honestly(here, old here, place, before)
   claim every way: Way { hearsay.has_heard(here, place, way, before) }
+  claim growing.has_no_dead_tie(here, place, before)
   claim here.purse == old here.purse and here.tree == old here.tree
   claim here.thread.vigor == old here.thread.vigor
   claim here.thread.stem is none or here.thread.stem == old here.thread.stem

@@ -87,8 +87,7 @@ pub fn sell_up_to(grains: u16, edit seller: Purse, edit buyer: Purse) -> Bool {
   claim result == (seller.phosphorus < old seller.phosphorus)
 
   for sold in 0..grains {
-    invariant seller.phosphorus == old seller.phosphorus - sold
-    invariant is_sale(seller, buyer, old seller, old buyer)
+    // The ask only rises and the bid only falls, so each rate lies between the opening ones.
     invariant seller.ask() >= old seller.ask() and buyer.bid() <= old buyer.bid()
 
     if not sell(edit seller, edit buyer) { return sold > 0 }
