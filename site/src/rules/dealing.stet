@@ -11,7 +11,8 @@ pub spec fn is_fair_meeting(tip: Tip, tip_was: Tip, here: Cell, was: Cell) -> Bo
   grains = tip_was.purse.phosphorus - tip.purse.phosphorus
   pay = was.purse.sugar - here.purse.sugar
   fed = tip_was.purse.sugar + pay - tip.purse.sugar
-  here.purse.phosphorus == was.purse.phosphorus + grains
+  (here.tree, here.trench) == (was.tree, was.trench)
+    and here.purse.phosphorus == was.purse.phosphorus + grains
     and here.thread.vigor == was.thread.vigor + fed * vigor_per_grain
     and (0 <= fed <= tip.purse.sugar + 1 or (fed == growth_cost and grains == 0))
     and may_exchange(grains, pay, tip_was, was)
@@ -38,13 +39,15 @@ pub spec fn keeps_its_purse(tip: Tip, was: Tip, cells: [Cell]) -> Bool {
 }
 
 // Whether only time has touched a cell. The sun may have added a little sugar, or a tree with more
-// than its light supports may have burned a little. Any thread is thinner.
+// than its light supports may have burned a little. Any thread is thinner, and a trench may
+// have filled in by one.
 pub spec fn only_weathers(here: Cell, was: Cell, light: Light) -> Bool {
   gained = here.purse.sugar - was.purse.sugar
   here.tree == was.tree
     and here.purse.phosphorus == was.purse.phosphorus
     and -sunlight.upkeep(was, light) <= gained <= sunlight.allowance(was, light)
     and (here.thread.vigor < was.thread.vigor or here.thread.vigor == 0)
+    and was.trench - 1 <= here.trench <= was.trench
 }
 
 // Whether a living tip has parted with phosphorus only at a root, and after any toll still has half
