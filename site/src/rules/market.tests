@@ -66,6 +66,25 @@ test "a pellet dissolves into the soil around where it's dropped" {
   expect nearby == pellet_grains
 }
 
+test "a pellet at one side of the soil leaves nothing at the other" {
+  var market = seedbed()
+  (column, far_side) = each((1, 1000), (1022, 0))
+  market.sprinkle(cell_at(u32(column), 12))
+  run(edit market, 60)
+  expect grains_between(market, far_side, far_side + 24) == 0
+  expect grains_between(market, column - 6, column + 7) == pellet_grains
+}
+
+// The phosphorus in the soil, from one column up to another.
+fn grains_between(market: Market, from: Int, to: Int) -> Int {
+  var grains = 0
+  for place, here in market.cells.items() {
+    if from <= place % lattice.width < to { grains += here.purse.phosphorus }
+  }
+
+  grains
+}
+
 test "a trench keeps threads and news from crossing, until it fills in" {
   var market = seedbed()
   run(edit market, 150)

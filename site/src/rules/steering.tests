@@ -74,3 +74,13 @@ test "nothing reaches into the margin, or out of the soil" {
   expect not reach(edit tip, Cell {}, 192, signposted())
   expect reach(edit tip, Cell {}, 128, signposted())
 }
+
+test "a bud at one side of the soil doesn't feel the threads at the other" {
+  var cells = List.filled(lattice.width * 5, Cell {})
+  for row in 0..5 {
+    cells[row * lattice.width + 1022].thread = Thread { vigor: 900 }
+  }
+
+  expect has_room(lattice.cell_at(3, 2), Spot {}, lattice.heading_of(west), cells)
+  expect not has_room(lattice.cell_at(1018, 2), Spot {}, lattice.heading_of(east), cells)
+}
