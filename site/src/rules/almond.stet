@@ -43,6 +43,11 @@ spec fn was_tended(here: Cell, was: Cell, light: Light) -> Bool {
     and if was.is_root() and not is_shaded { burned == drawn >= 0 } else { burned == 0 >= drawn }
 }
 
+// Whether a cell is close to the grave of an almond that has fallen.
+pub spec fn is_by_a_grave(place: Int, almonds: [Almond]) -> Bool {
+  any almond in almonds { almond.has_fallen and almond.lump.lies_near(place, 9) }
+}
+
 // How many grains the almonds have put on, without setting off those that any have lost.
 pub spec fn growth(almonds: [Almond], before: [Almond]) -> Int {
   range_list(0, before.size).sum(k => gain(almonds[k], before[k]))
@@ -61,6 +66,9 @@ pub fn tend(edit almonds: [Almond], edit cells: [Cell], roots: [u32], light: Lig
   claim in_almonds(almonds) + buried(cells) == in_almonds(old almonds) + buried(old cells)
   claim were_tended(cells, old cells, light)
   claim growth(almonds, old almonds) <= cell.sugar(old cells) - cell.sugar(cells)
+  claim every k, was in old cells {
+    cells[k] == was or was.is_root() or is_by_a_grave(k, old almonds)
+  }
 
   (almond_count, cell_count) = (almonds.size, cells.size)
   gpu.each_index(1, k => {
@@ -85,6 +93,9 @@ inline fn tend_in_order(
   claim in_almonds(almonds) + buried(cells) == in_almonds(old almonds) + buried(old cells)
   claim were_tended(cells, old cells, light)
   claim growth(almonds, old almonds) <= cell.sugar(old cells) - cell.sugar(cells)
+  claim every k, was in old cells {
+    cells[k] == was or was.is_root() or is_by_a_grave(k, old almonds)
+  }
 
   var dice = Dice.new(tick, 0)
   for _ in 0..roots_per_tick {

@@ -13,12 +13,21 @@ pub const most_pellets = 128
 // The age, in ticks, at which a pellet starts to dissolve.
 pub const settling_age = 10
 
+// A pellet dissolves into the cells that are this close to it.
+const seepage = 6
+
 pub spec fn in_pellets(pellets: [Lump]) -> Int { pellets.sum(pellet => Int(pellet.phosphorus)) }
+
+// Whether a cell is close to a pellet that has something left.
+pub spec fn is_by_a_pellet(place: Int, pellets: [Lump]) -> Bool {
+  any pellet in pellets { pellet.phosphorus > 0 and pellet.lies_near(place, 6) }
+}
 
 // One tick for all of the pellets. There are few, so one of the GPU's threads sees to them all.
 pub fn dissolve(edit pellets: [Lump], edit cells: [Cell], tick: u32) {
   claim in_pellets(pellets) + buried(cells) == in_pellets(old pellets) + buried(old cells)
   claim only_soil_gains(cells, old cells)
+  claim every k, was in old cells { cells[k] == was or is_by_a_pellet(k, old pellets) }
 
   (pellet_count, cell_count) = (pellets.size, cells.size)
   gpu.each_index(1, k => {
@@ -30,11 +39,12 @@ inline fn dissolve_in_order(edit pellets: [Lump], edit cells: [Cell], tick: u32)
   claim never panics
   claim in_pellets(pellets) + buried(cells) == in_pellets(old pellets) + buried(old cells)
   claim only_soil_gains(cells, old cells)
+  claim every k, was in old cells { cells[k] == was or is_by_a_pellet(k, old pellets) }
 
   var dice = Dice.new(tick, 1)
   for k in 0..pellets.size {
     if pellets[k].phosphorus == 0 { continue }
     pellets[k].age +%= 1
-    if pellets[k].age >= settling_age { pellets[k].dissolve(edit cells, 6, 100, edit dice) }
+    if pellets[k].age >= settling_age { pellets[k].dissolve(edit cells, seepage, 100, edit dice) }
   }
 }

@@ -20,6 +20,12 @@ pub spec fn only_soil_gains(cells: [Cell], before: [Cell]) -> Bool {
   }
 }
 
+// Whether a cell is no more than `radius` columns and rows from a lump's bed.
+pub spec fn Lump.lies_near(self, place: Int, radius: Int) -> Bool {
+  -radius <= place % lattice.width - @bed % lattice.width <= radius
+    and -radius <= place / lattice.width - @bed / lattice.width <= radius
+}
+
 // Gives up to `portion` grains to one cell of soil, which is within `radius` of the lump's bed.
 pub inline fn Lump.dissolve(
   edit self,
@@ -30,6 +36,7 @@ pub inline fn Lump.dissolve(
 ) {
   claim @phosphorus + buried(cells) == old @phosphorus + buried(old cells)
   claim only_soil_gains(cells, old cells)
+  claim @bed == old @bed and every k, was in old cells { cells[k] == was or @lies_near(k, radius) }
 
   across = scatter(radius, edit dice)
   place = @bed +% across +% scatter(radius * 2 / 3, edit dice) *% lattice.width

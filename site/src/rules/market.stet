@@ -68,6 +68,16 @@ spec fn Market.crop_cost(self, earlier: Market) -> Int {
   almond.growth(@almonds.items(), earlier.almonds.items()) * vigor_per_grain
 }
 
+// Whether the only soil that differs in `cells` is beside one of this market's lumps.
+spec fn Market.seeps_nearby(self, cells: [Cell]) -> Bool {
+  every place, was in @cells.items() {
+    cells[place] == was
+      or was.is_root()
+      or almond.is_by_a_grave(place, @almonds.items())
+      or fertilizer.is_by_a_pellet(place, @pellets.items())
+  }
+}
+
 // How things stood in the last tick, once the lumps had moved and before anyone met.
 spec fn Market.last_round(self) -> Round {
   Round {
@@ -140,6 +150,7 @@ pub fn Market.step(edit self, light: Light) {
 
   // The crop is tended, and then the tips have a fair round.
   claim almond.were_tended(@last_round().cells, before, light)
+  claim (old self).seeps_nearby(@last_round().cells)
   claim @last_round().tips == tips_before
   claim audit.is_fair(@last_round(), @tips.items(), @cells.items(), light)
 
@@ -160,6 +171,7 @@ pub fn Market.step(edit self, light: Light) {
 
 fn Market.move_lumps(edit self, light: Light) {
   claim almond.were_tended(@cells.items(), (old self).cells.items(), light)
+  claim (old self).seeps_nearby(@cells.items())
   claim @energy() + @crop_cost(old self) <= old @energy()
 
   @cells.edit_items((edit cells) => {
