@@ -2,6 +2,7 @@
 // numbers, so a GPU gets exactly the answers that the tests and proofs do.
 
 pub const width = 1024
+const most_rows = (1 << 32) / width
 
 // One of a cell's eight neighbors, counted clockwise from the east.
 pub type Way = u8 where it < 8
@@ -33,6 +34,14 @@ pub fn neighbor(cell: u32, way: Way) -> u32 { cell +% u32.wrap(down(way) * width
 
 // Nothing grows in the first and last columns, which keeps the rows from joining end to end.
 pub fn is_margin(cell: u32) -> Bool { column_of(cell) == 0 or column_of(cell) == width - 1 }
+
+// The cell that's so many columns and rows away, unless that's in a margin or beyond one, or above
+// the top.
+pub fn shifted(cell: u32, columns: i8, rows: i8) -> u32? {
+  (column, row) = (i32(column_of(cell)) + columns, i32(row_of(cell)) + rows)
+  if not (0 < column < width - 1 and 0 <= row < most_rows) { return none }
+  cell_at(u32(column), u32(row))
+}
 
 // The signed turn that's the shorter way from one heading to another.
 pub fn turn_between(from: Heading, to: Heading) -> i32 { i32(i8.wrap(to -% from)) }

@@ -39,8 +39,8 @@ pub inline fn Lump.dissolve(
   claim @bed == old @bed and every k, was in old cells { cells[k] == was or @lies_near(k, radius) }
 
   across = scatter(radius, edit dice)
-  place = @bed +% across +% scatter(radius * 2 / 3, edit dice) *% lattice.width
-  if Int(place) >= cells.size or cells[Int(place)].is_root() or lattice.is_margin(place) { return }
+  place = lattice.shifted(@bed, across, scatter(radius * 2 / 3, edit dice)) else return
+  if Int(place) >= cells.size or cells[Int(place)].is_root() { return }
   @give(edit cells[Int(place)], portion)
 }
 
@@ -50,8 +50,8 @@ pub fn Lump.give(edit self, edit here: Cell, portion: u32) {
   here.purse.phosphorus += u16(grains)
 }
 
-// An offset that's most often small. A negative one has wrapped around.
-fn scatter(radius: u32, edit dice: Dice) -> u32 {
+// An offset that's most often small.
+fn scatter(radius: u32, edit dice: Dice) -> i8 {
   limit = radius % 64 + 1
-  dice.below(limit) -% dice.below(limit)
+  i8(dice.below(limit)) - i8(dice.below(limit))
 }

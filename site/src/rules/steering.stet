@@ -150,6 +150,9 @@ inline fn has_room(from: u32, start: Spot, heading: Heading, cells: [Cell]) -> B
   for _ in 0..4 {
     stride = lattice.stride(spot, heading)
     (place, spot) = (lattice.neighbor(place, stride.way), stride.spot)
+
+    // What comes after the margin is the far side of the soil, which a bud can't feel.
+    if lattice.is_margin(place) { return true }
   }
 
   for way in lattice.ways {
