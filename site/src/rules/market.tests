@@ -75,6 +75,17 @@ test "a pellet at one side of the soil leaves nothing at the other" {
   expect grains_between(market, column - 6, column + 7) == pellet_grains
 }
 
+test "fertilizer that's sprinkled while time is stopped stays where it was put" {
+  var market = seedbed()
+  for column in [300, 800] {
+    for _ in 0..fertilizer.most_pellets { market.sprinkle(cell_at(u32(column), 12)) }
+  }
+
+  run(edit market, 60)
+  expect grains_between(market, 290, 310) == 192_000
+  expect grains_between(market, 790, 810) == 192_000
+}
+
 // The phosphorus in the soil, from one column up to another.
 fn grains_between(market: Market, from: Int, to: Int) -> Int {
   var grains = 0
