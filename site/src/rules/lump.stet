@@ -4,6 +4,9 @@ import ./dice { Dice }
 import ./lattice
 import ./trade { Purse, most_grains }
 
+// No lump dissolves into a cell that's farther away than this.
+pub const widest = 127
+
 // `bed` is the cell where it comes to rest, and `age` is the number of ticks since it was dropped.
 pub data Lump { phosphorus: u32 = 0, bed: u32 = 0, age: u32 = 0 }
 
@@ -52,6 +55,6 @@ pub fn Lump.give(edit self, edit here: Cell, portion: u32) {
 
 // An offset that's most often small.
 fn scatter(radius: u32, edit dice: Dice) -> i8 {
-  limit = radius % 64 + 1
+  limit = min(radius, widest) + 1
   i8(dice.below(limit)) - i8(dice.below(limit))
 }

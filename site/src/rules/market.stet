@@ -37,8 +37,8 @@ pub type Market {
   // Nothing but a tick's sunshine adds to the sugar and the growth that sugar has paid for.
   claim every method except [step, forage] { @energy() <= old @energy() }
 
-  // Between ticks there's no trade, growth or news. A thread can be cut, and that's all.
-  claim every method except [step, forage, move_lumps] {
+  // Between ticks there's no trade, growth or news. A thread can be cut, and a pellet can melt.
+  claim every method except [step, forage, move_lumps, sprinkle] {
     spade.at_most_dug(@cells.items(), (old self).cells.items())
       and @tips.items() == (old self).tips.items()
       and @almonds.items() == (old self).almonds.items()
@@ -107,9 +107,17 @@ pub fn Market.new(cells: [Cell], tips: [Tip], almonds: [Almond]) -> Market {
 pub fn Market.sprinkle(edit self, bed: u32) {
   claim old @phosphorus() <= @phosphorus() <= old @phosphorus() + pellet_grains
   claim if old @phosphorus() < 4_000_000_000 { @phosphorus() == old @phosphorus() + pellet_grains }
-  claim @cells.items() == (old self).cells.items()
+  claim lump.only_soil_gains(@cells.items(), (old self).cells.items())
+  claim @tips.items() == (old self).tips.items() and @almonds.items() == (old self).almonds.items()
 
   slot = @next_pellet
+  @cells.edit_items((edit cells) => {
+    @pellets.edit_items(
+      (edit pellets) => fertilizer.make_way(edit pellets, slot, edit cells, @tick)
+    )
+  })
+
+  proof ledger.only_sugar_is_burned(@cells.items(), (old self).cells.items())
   spec before = @pellets.items()
   @pellets.each((k, edit pellet) => {
     if k == slot and pellet.phosphorus < 4_000_000_000 {
