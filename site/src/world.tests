@@ -23,6 +23,12 @@ test "only the pellets that land in the soil are counted" {
   expect world.market.pellets.items().sum(pellet => Int(pellet.phosphorus)) == 7500
 }
 
+test "a spade that's dragged across the sky cuts nothing" {
+  var world = World.new(1)
+  world.cut(shading.vec2(10, -100), shading.vec2(1000, -100))
+  expect world.market.cells.items().count(here => here.trench > 0) == 0
+}
+
 test "every season's orchard starts with all of its tips on living threads" {
   world = World.new(each(1..=8))
   cells = world.market.cells.items()
