@@ -1,3 +1,4 @@
+import ./rules/cell { Cell }
 import ./rules/lattice
 import ./rules/round
 
@@ -27,6 +28,34 @@ test "a spade that's dragged across the sky cuts nothing" {
   var world = World.new(1)
   world.cut(shading.vec2(10, -100), shading.vec2(1000, -100))
   expect world.market.cells.items().count(here => here.trench > 0) == 0
+}
+
+fn distance_from_line(at: Vec2, from: Vec2, to: Vec2) -> F32 {
+  along = saturate((at - from).dot(to - from) / max((to - from).length_squared(), 0.001))
+  (at - from.mix(to, along)).length()
+}
+
+// Somewhere in the soil, or up to 300 cells beyond it.
+fn in_or_around_the_soil(drawn: (u16, u16)) -> Vec2 {
+  (x, y) = drawn
+  shading.vec2(F32(x % 6496) / 4 - 300, F32(y % 4000) / 4 - 300)
+}
+
+test "a cut follows the spade and goes nowhere else, wherever the stroke starts and ends" (
+  start: (u16, u16),
+  end: (u16, u16),
+) {
+  set_time_limit(5m)
+  soil = List.filled(lattice.width * planting.depth, Cell {})
+  var world = World { market: Market.new(soil, [], []), limbs: [] }
+  (from, to) = (in_or_around_the_soil(start), in_or_around_the_soil(end))
+  world.cut(from, to)
+
+  // The spade reaches a little over two cells, and rounding to whole cells can shift that by two.
+  for place, here in world.market.cells.items() {
+    distance = distance_from_line(planting.center_of(u32(place)), from, to)
+    expect if here.trench > 0 { distance < 4.4 } else { distance > 0.7 }
+  }
 }
 
 test "every season's orchard starts with all of its tips on living threads" {
