@@ -5,6 +5,7 @@ import ./rules/almond { Almond }
 import ./rules/cell { Cell, tree_count }
 import ./rules/lattice { width }
 import ./rules/lump { Lump }
+import ./rules/spade { Point }
 import ./rules/trade { Purse }
 import ./wood { Limb, between }
 
@@ -52,9 +53,10 @@ pub fn center_of(place: u32) -> Vec2 {
   vec2(F32(lattice.column_of(place)), F32(lattice.row_of(place))) + 0.5
 }
 
-pub fn nearest_cell(at: Vec2) -> u32 {
-  lattice.cell_at(u32(at.x.to_int_clamped(0, width - 1)), u32(at.y.to_int_clamped(0, depth - 1)))
-}
+// The column and row of a place, whether or not it's in the soil.
+pub fn point_under(at: Vec2) -> Point { Point { column: whole_cells(at.x), row: whole_cells(at.y) } }
+
+fn whole_cells(length: F32) -> i16 { i16(length.floor().to_int_clamped(-32_768, 32_767)) }
 
 // A ragged lens of ore, which has `richest` grains in each cell at its middle.
 fn bury(edit cells: [Cell], center: Vec2, radius: F32, richest: F32) {

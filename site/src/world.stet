@@ -79,7 +79,7 @@ pub fn World.sprinkle(edit self, from: Vec2, to: Vec2, pellets: Int) {
 }
 
 pub fn World.cut(edit self, from: Vec2, to: Vec2) {
-  @market.cut(planting.nearest_cell(from), planting.nearest_cell(to))
+  @market.cut(planting.point_under(from), planting.point_under(to))
 }
 
 pub fn World.step(edit self) {

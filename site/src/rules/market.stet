@@ -11,7 +11,7 @@ import ./hearsay
 import ./ledger { energy, phosphorus, sunshine }
 import ./lump { Lump }
 import ./round { Round }
-import ./spade
+import ./spade { Point }
 import ./steering
 import ./sunlight { Light }
 import ./thread { vigor_per_grain }
@@ -129,8 +129,8 @@ pub fn Market.sprinkle(edit self, bed: u32) {
   @next_pellet = (slot + 1) % @pellets.size
 }
 
-// Cuts every thread on the straight line between two cells.
-pub fn Market.cut(edit self, from: u32, to: u32) {
+// Cuts every thread on the straight line between two points.
+pub fn Market.cut(edit self, from: Point, to: Point) {
   spec before = (old self).cells.items()
   claim every place, here in @cells.items() {
     if spade.is_in_the_way(u32.wrap(place), from, to) {

@@ -99,7 +99,7 @@ fn grains_between(market: Market, from: Int, to: Int) -> Int {
 test "a trench keeps threads and news from crossing, until it fills in" {
   var market = seedbed()
   run(edit market, 150)
-  market.cut(cell_at(108, 0), cell_at(108, rows - 1))
+  market.cut(Point { column: 108, row: 0 }, Point { column: 108, row: rows - 1 })
   run(edit market, 900)
   expect beyond_the_trench(market).all(here => here.demand.strength == 0)
 

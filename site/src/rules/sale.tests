@@ -1,9 +1,10 @@
 // A sale in a shallow bed, which is quick enough to try with many layouts.
 import ./almond { Almond, per_tree }
 import ./cell { Cell, TreeId, tree_count }
-import ./lattice { cell_at }
+import ./lattice
 import ./lump { Lump }
 import ./market { Market }
+import ./spade { Point }
 import ./sunlight
 import ./thread { Thread }
 import ./tip { Tip }
@@ -62,7 +63,8 @@ test "a shaded tree sells half of its crop, wherever its neighbor is and however
 fn run_with_a_trench(edit market: Market, ticks: Int) {
   for tick in 0..ticks {
     if tick % 500 == 0 {
-      market.cut(cell_at(sunny_column + 75, 0), cell_at(sunny_column + 75, rows - 1))
+      top = Point { column: sunny_column + 75, row: 0 }
+      market.cut(top, Point { ..top, row: rows - 1 })
     }
 
     market.step(second_in_shade)

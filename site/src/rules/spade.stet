@@ -9,20 +9,19 @@ const half_width = 2
 pub const depth = 255
 const ticks_per_depth = 4
 
-// Whether a cell is near the straight line between two others.
-pub fn is_in_the_way(place: u32, from: u32, to: u32) -> Bool {
+// One end of a cut, which may be in the sky or beyond any other edge of the soil.
+pub data Point { column: i16, row: i16 }
+
+// Whether a cell is near the straight line between two points.
+pub fn is_in_the_way(place: u32, from: Point, to: Point) -> Bool {
   claim never panics
 
-  (x, y) = offset(from, place)
-  (run, rise) = offset(from, to)
+  (x, y) = (Int(column_of(place)) - from.column, Int(row_of(place)) - from.row)
+  (run, rise) = (Int(to.column) - from.column, Int(to.row) - from.row)
   length_squared = max(run * run + rise * rise, 1)
   along = (x * run + y * rise).clamp(0, length_squared)
   (across, down) = (x - run * along / length_squared, y - rise * along / length_squared)
   across * across + down * down <= half_width * half_width + 1
-}
-
-inline fn offset(from: u32, to: u32) -> (Int, Int) {
-  (Int(column_of(to)) - column_of(from), Int(row_of(to) % 4096) - row_of(from) % 4096)
 }
 
 // Whether each cell is as it was, or has only lost its thread to a trench.
@@ -40,7 +39,7 @@ pub fn fill_in(edit here: Cell, tick: u32) {
 }
 
 test "a cut is five cells wide, and stops at its ends" {
-  (from, to) = (lattice.cell_at(100, 50), lattice.cell_at(140, 50))
+  (from, to) = (Point { column: 100, row: 50 }, Point { column: 140, row: 50 })
   expect is_in_the_way(lattice.cell_at(120, 48), from, to)
   expect is_in_the_way(lattice.cell_at(120, 52), from, to)
   expect not is_in_the_way(lattice.cell_at(120, 53), from, to)
@@ -49,7 +48,8 @@ test "a cut is five cells wide, and stops at its ends" {
 
 test "a cut from the top of a bed to the bottom leaves no gap, at any slant" (top: u8, bottom: u8) {
   rows = 30
-  (from, to) = (lattice.cell_at(u32(top) + 10, 0), lattice.cell_at(u32(bottom) + 10, u32(rows - 1)))
+  from = Point { column: i16(top) + 10, row: 0 }
+  to = Point { column: i16(bottom) + 10, row: i16(rows - 1) }
 
   // Nothing that spreads from the west side may get to the east side.
   var reached = Set.of([(0, 0)]), waiting: List<(Int, Int)> = [(0, 0)]
