@@ -1,7 +1,7 @@
 import shading { Vec2, vec2 }
 import test_tabs { BrowserTab, css, open_tab, wait }
 import ./browsing {
-  brightness, color_at, color_of, count_along, drag_through, let_pass, open_orchard,
+  brightness, color_at, color_of, count_along, drag_through, let_pass, open_orchard, replant,
 }
 import ./browsing { is_blossom, is_brown, is_clay, is_gold, is_green, is_thread, is_violet }
 import ./census
@@ -166,6 +166,19 @@ test "fertilizer and the spade each leave their mark where they're used" {
     == ["{(stock + 15_000).with_commas()} grains of phosphorus, 15,000 from you"]
 }
 
+test "taps of the spade while there's no orchard leave no trench in the next one" {
+  set_time_limit(80m)
+  tab = open_orchard(is_drawn: false)
+  tab.click("Pause")
+  tab.click("Cut")
+  tab.lose_gpu()
+  wait(1s)
+  drag_through(tab, [(100, 60)])
+  drag_through(tab, [(900, 60)])
+  wait(8s)
+  expect tab.texts(css(".ledger dd")) == ledger_of(World.new(1))
+}
+
 test "the keys work, a new orchard can be planted, and the page outlives its GPU" {
   set_time_limit(80m)
   tab = open_orchard(is_drawn: false)
@@ -179,9 +192,7 @@ test "the keys work, a new orchard can be planted, and the page outlives its GPU
   tab.press("+")
   expect tab.bounding_box("Shade Marcona").x < 390
 
-  tab.click("About")
-  tab.click("Plant a new orchard")
-  wait(300ms)
+  replant(tab)
   second_orchard = ledger_of(World.new(2))
   expect tab.texts(css(".ledger dd")) == second_orchard
   expect tab.count(css(".sign[aria-pressed=true], dialog")) == 0

@@ -14,6 +14,13 @@ pub fn open_orchard(is_drawn: Bool = true) -> BrowserTab {
   tab
 }
 
+// If the page is paused, its orchard is then just as World.new makes it.
+pub fn replant(tab: BrowserTab) {
+  tab.click("About")
+  tab.click("Plant a new orchard")
+  wait(300ms)
+}
+
 // Drawing is slow in a test, so this draws only the last frame.
 pub fn let_pass(tab: BrowserTab, time: Duration) {
   tab.set_gpu_drawing(false)
