@@ -16,8 +16,9 @@ import ./world { World, ticks_per_second }
 
 const census_seconds = 0.5
 
-// No handler or task has another way to add phosphorus.
+// No handler or task has another way to add phosphorus, or to cut a thread.
 claim never uses World.sprinkle except [do_the_gardening]
+claim never uses World.cut except [do_the_gardening]
 
 var has_gpu: Bool? = none
 var listener = shortcuts.Listener()
@@ -83,10 +84,17 @@ const handful = 10
 const pellets_per_second = 60.0
 
 fn do_the_gardening(edit world: World, seconds: F64) {
-  // It sprinkles at most once, and only along a stroke that the gardener has made.
+  // It sprinkles at most once, and only sprinkles or cuts along a stroke made with that tool.
   claim World.sprinkle.calls.size <= 1
   claim before World.sprinkle(_, from, to, _) {
     last garden.take_stroke returned some(stroke)
+      and stroke.tool == :fertilizer
+      and identical((from, to), (stroke.from, stroke.to))
+  }
+
+  claim before World.cut(_, from, to) {
+    last garden.take_stroke returned some(stroke)
+      and stroke.tool == :spade
       and identical((from, to), (stroke.from, stroke.to))
   }
 

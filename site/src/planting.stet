@@ -54,7 +54,9 @@ pub fn center_of(place: u32) -> Vec2 {
 }
 
 // The column and row of a place, whether or not it's in the soil.
-pub fn point_under(at: Vec2) -> Point { Point { column: whole_cells(at.x), row: whole_cells(at.y) } }
+pub fn point_under(at: Vec2) -> Point {
+  Point { column: whole_cells(at.x), row: whole_cells(at.y) }
+}
 
 fn whole_cells(length: F32) -> i16 { i16(length.floor().to_int_clamped(-32_768, 32_767)) }
 

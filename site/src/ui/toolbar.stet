@@ -1,5 +1,6 @@
 // The buttons along the bottom of the window, and the caption that explains the picture.
 import icons { Drawing, Icon }
+import ../strokes { Tool }
 import ./commands { Command }
 import ./garden
 
@@ -43,7 +44,7 @@ pub view Caption() {
   </div>
 }
 
-table advice(tool: garden.Tool) -> Str {
+table advice(tool: Tool) -> Str {
   :fertilizer => "Drag in the soil to fertilize it."
   :spade      => "Drag across a cord to cut it."
   :hand       => "Drag to look around, and scroll to zoom."
