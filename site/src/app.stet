@@ -45,6 +45,7 @@ task play {
   var picture = Picture.new(world)
   var last_frame = await Window.next_frame(), time = 0.0, ticks_due = 0.0, next_census = 0.0
   figures.forget()
+  garden.forget_strokes()
   loop {
     now = await Window.next_frame()
 
@@ -53,7 +54,9 @@ task play {
     ticks = seconds * ticks_per_second * garden.pace.speed
     (last_frame, time, ticks_due) = (now, time + seconds, ticks_due + ticks)
 
-    do_the_gardening(edit world, seconds)
+    world.move_awnings(garden.shaded, F32(seconds))
+    strokes = garden.strokes_due()
+    for _ in 0..strokes { do_the_gardening(edit world, seconds / F64(strokes)) }
     while ticks_due >= 1.0 {
       world.step()
       ticks_due -= 1.0
@@ -83,6 +86,7 @@ task play {
 const handful = 10
 const pellets_per_second = 60.0
 
+// Makes the next stroke, which took this long.
 fn do_the_gardening(edit world: World, seconds: F64) {
   // It sprinkles at most once, and only sprinkles or cuts along a stroke made with that tool.
   claim World.sprinkle.calls.size <= 1
@@ -98,10 +102,9 @@ fn do_the_gardening(edit world: World, seconds: F64) {
       and identical((from, to), (stroke.from, stroke.to))
   }
 
-  world.move_awnings(garden.shaded, F32(seconds))
   stroke = garden.take_stroke() else return
   poured = (seconds * pellets_per_second + F64(Random.below(100)) / 100.0).to_int_clamped(0, 20)
-  match garden.tool {
+  match stroke.tool {
     :fertilizer =>
       world.sprinkle(stroke.from, stroke.to, if stroke.is_over { handful } else { poured })
     :spade => world.cut(stroke.from, stroke.to)

@@ -3,29 +3,28 @@ import shading { Vec2 }
 
 pub type Tool = fertilizer | spade | hand
 
-// How far a tool has been dragged since the last frame. A stroke that's over still has to be made.
+// One straight move of a tool. It `is_over` if the tool was lifted at its end.
 pub data Stroke { tool: Tool, from: Vec2, to: Vec2, is_over: Bool = false }
 
-pub type Strokes { stroke: Stroke? = none }
+// Any number of moves can come between two frames. A tool that's `held` down works on the spot.
+pub type Strokes { waiting: Deque<Stroke> = Deque(), held: Stroke? = none }
 
 pub fn Strokes.new() -> Strokes { Strokes {} }
 
 pub fn Strokes.drag(edit self, tool: Tool, from: Vec2, to: Vec2) {
-  @stroke = Stroke { tool, from: @stroke?.from else from, to }
+  @waiting.push_back(Stroke { tool, from: @held?.to else from, to })
+  @held = Stroke { tool, from: to, to }
 }
 
 pub fn Strokes.lift(edit self) {
-  if edit @stroke is some(made) { made.is_over = true }
+  resting = @held.take() else return
+  last = @waiting.pop_back() else resting
+  @waiting.push_back(Stroke { ..last, is_over: true })
 }
 
 // How many strokes a frame should take.
 pub fn Strokes.due(self) -> Size {
-  if @stroke is none { 0 } else { 1 }
+  max(@waiting.size, if @held is none { 0 } else { 1 })
 }
 
-// A tool that's still held down starts its next stroke where this one ends.
-pub fn Strokes.next(edit self) -> Stroke? {
-  made = try @stroke.take()
-  if not made.is_over { @stroke = Stroke { ..made, from: made.to } }
-  made
-}
+pub fn Strokes.next(edit self) -> Stroke? { @waiting.pop_front() else try @held }

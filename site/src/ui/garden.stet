@@ -18,11 +18,16 @@ pub var shows_prices = false
 // Each season has an orchard of its own.
 pub var season = 1
 
-pub fn choose(chosen: Tool) { @tool = chosen }
+pub fn choose(chosen: Tool) {
+  if chosen != @tool { lift_tool() }
+  @tool = chosen
+}
 
 pub fn drag_tool(from: Vec2, to: Vec2) { @strokes.drag(@tool, from, to) }
 pub fn lift_tool() { @strokes.lift() }
+pub fn strokes_due() -> Size { @strokes.due() }
 pub fn take_stroke() -> Stroke? { @strokes.next() }
+pub fn forget_strokes() { @strokes = Strokes() }
 
 pub fn replant() { (@season, @shaded) = (@season + 1, [false; tree_count]) }
 
