@@ -204,6 +204,15 @@ test "the keys work, a new orchard can be planted, and the page outlives its GPU
   expect tab.texts(css(".ledger dd")) == second_orchard
 }
 
+test "+ zooms in once About, which says so, has been closed" {
+  set_time_limit(80m)
+  tab = open_orchard(is_drawn: false)
+  tab.click("About")
+  tab.click("Close")
+  tab.press("+")
+  expect tab.bounding_box("Shade Marcona").x < 390
+}
+
 test "a shaded tree's sign turns from a bid to an ask" {
   set_time_limit(80m)
   tab = open_orchard(is_drawn: false)
