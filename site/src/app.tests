@@ -213,6 +213,31 @@ test "+ zooms in once About, which says so, has been closed" {
   expect tab.bounding_box("Shade Marcona").x < 390
 }
 
+// Where Marcona's sign is after each of the keys that move the view, the last of which zooms out.
+fn tour_by_keys(tab: BrowserTab) -> List<(F64, F64)> {
+  var places = List<(F64, F64)>()
+  for key in ["+", "+", "right", "down", "left", "up", "-", "0"] {
+    tab.press(key)
+    sign = tab.bounding_box("Shade Marcona")
+    places.push((sign.x, sign.y))
+  }
+
+  places
+}
+
+test "the keys move the view in the same way, whichever button has the focus" {
+  set_time_limit(80m)
+  tab = open_orchard(is_drawn: false)
+  tab.press("s")
+  expected = tour_by_keys(tab)
+  for k in 1..expected.size { expect expected[k] != expected[k - 1] }
+  for _ in 0..tab.count(css("button")) {
+    tab.press("tab")
+    expect tab.count(css("button:focus")) == 1
+    expect tour_by_keys(tab) == expected
+  }
+}
+
 test "a shaded tree's sign turns from a bid to an ask" {
   set_time_limit(80m)
   tab = open_orchard(is_drawn: false)
