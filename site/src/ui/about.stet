@@ -30,6 +30,7 @@ pub view About() {
     </ul>
     <details>
       <summary>"Keys"</summary>
+      <p>"The arrows move the view, + and - zoom, and 0 zooms all the way out."</p>
       <shortcuts.Sheet commands={commands.all_shortcuts()}/>
     </details>
     <div class="row">

@@ -19,7 +19,10 @@ fn move_view(motion: Motion) { @viewport.follow(motion) }
 // The arrows pan, and + and - zoom.
 pub fn move_by_key(event: KeyEvent) {
   (width, height) = @viewport.size()
-  if gestures.key(event, width, height) is some(motion) { move_view(motion) }
+
+  // No button has a use for these keys, so they're the view's wherever the focus is.
+  press = KeyEvent { ..event, target_is_self: true }
+  if gestures.key(press, width, height) is some(motion) { move_view(motion) }
 }
 
 // A drag that starts in the soil uses the tool. Any other moves the view, and so do two fingers.
