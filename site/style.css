@@ -44,6 +44,18 @@ canvas { position: fixed; inset: 0; width: 100%; height: 100%; touch-action: non
 canvas.with-fertilizer, canvas.with-spade { cursor: crosshair; }
 canvas.with-hand { cursor: grab; }
 
+.marker {
+  position: fixed;
+  z-index: 1;
+  width: 18px;
+  height: 18px;
+  translate: -50% -50%;
+  border: 2px solid white;
+  border-radius: 50%;
+  box-shadow: 0 0 0 2px black;
+  pointer-events: none;
+}
+
 .gold { color: #ffc65c; }
 .violet { color: #bf9bff; }
 .blue { color: #7fa6ff; }

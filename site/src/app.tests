@@ -238,6 +238,36 @@ test "the keys move the view in the same way, whichever button has the focus" {
   }
 }
 
+test "a gardener with only a keyboard can cut and fertilize, where the marker is" {
+  set_time_limit(80m)
+  tab = open_orchard(is_drawn: false)
+  tab.press("s")
+  replant(tab)
+  expect tab.count(css(".marker")) == 0
+
+  // The marker starts at the middle of the window, which is at (512, 110) in the soil.
+  for key in [
+    "c", "j", "j", "j", "j", "j", "i", "i", "l", "k", "shift+j", "shift+i", "f", "shift+k",
+    "shift+l",
+  ] {
+    tab.press(key)
+  }
+
+  tab.key_down("k")
+  tab.key_repeat("k")
+  tab.key_up("k")
+  ring = tab.bounding_box(css(".marker"))
+  expect (ring.x + ring.width / 2, ring.y + ring.height / 2) == (448, 190 + 126)
+
+  var twin = World.new(2)
+  twin.cut(vec2(448, 94), vec2(432, 94))
+  twin.cut(vec2(432, 94), vec2(432, 78))
+  twin.sprinkle(vec2(432, 78), vec2(448, 94), 20)
+  wait(1s)
+  expect ledger_of(twin)[4] != ledger_of(World.new(2))[4]
+  expect tab.texts(css(".ledger dd")) == ledger_of(twin)
+}
+
 test "a shaded tree's sign turns from a bid to an ask" {
   set_time_limit(80m)
   tab = open_orchard(is_drawn: false)

@@ -1,6 +1,7 @@
 // Everything that a button or a key can do.
 import widgets/shortcuts
 import ./garden
+import ./stage
 
 pub table Command | label: Str      | keys: Str {
   fertilize       | "Fertilize"     | "f"
@@ -14,6 +15,14 @@ pub table Command | label: Str      | keys: Str {
   shade_second    | "Shade Marcona" | "2"
   shade_third     | "Shade Sonora"  | "3"
   shade_fourth    | "Shade Mission" | "4"
+  aim_up | "Move the marker up" | "i"
+  aim_left | "Move the marker left" | "j"
+  aim_down | "Move the marker down" | "k"
+  aim_right | "Move the marker right" | "l"
+  work_up | "Drag the tool up" | "shift+i"
+  work_left | "Drag the tool left" | "shift+j"
+  work_down | "Drag the tool down" | "shift+k"
+  work_right | "Drag the tool right" | "shift+l"
 }
 
 pub var shows_about = false
@@ -35,5 +44,13 @@ pub fn run(command: Command) {
     :shade_second => garden.toggle_shade(1)
     :shade_third => garden.toggle_shade(2)
     :shade_fourth => garden.toggle_shade(3)
+    :aim_up => stage.move_marker(0, -1)
+    :aim_left => stage.move_marker(-1, 0)
+    :aim_down => stage.move_marker(0, 1)
+    :aim_right => stage.move_marker(1, 0)
+    :work_up => stage.move_marker(0, -1, with_tool: true)
+    :work_left => stage.move_marker(-1, 0, with_tool: true)
+    :work_down => stage.move_marker(0, 1, with_tool: true)
+    :work_right => stage.move_marker(1, 0, with_tool: true)
   }
 }

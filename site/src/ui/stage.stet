@@ -10,6 +10,10 @@ pub var viewport = Viewport()
 var pointers = gestures.Pointers.new()
 var is_working = false
 
+// The keyboard's pointer, in the window's pixels. It shows once one of its keys has been pressed.
+var marker: (F64, F64)? = none
+const marker_step = 16.0
+
 pub fn fit(canvas: HTMLCanvasElement) {
   @viewport.resize(F64(canvas.client_width), F64(canvas.client_height))
 }
@@ -25,9 +29,24 @@ pub fn move_by_key(event: KeyEvent) {
   if gestures.key(press, width, height) is some(motion) { move_view(motion) }
 }
 
+// Moves the marker by a step, which is a whole stroke if it goes `with_tool`.
+pub fn move_marker(across: F64, down: F64, with_tool: Bool = false) {
+  (width, height) = @viewport.size()
+  (x, y) = @marker else (width / 2.0, height / 2.0)
+  to_x = max(min(x + across * marker_step, width), 0.0)
+  to_y = max(min(y + down * marker_step, height), 0.0)
+  @marker = (to_x, to_y)
+  if not with_tool { return }
+
+  garden.lift_tool()
+  garden.drag_tool(@viewport.point_under(x, y), @viewport.point_under(to_x, to_y))
+  garden.lift_tool()
+}
+
 // A drag that starts in the soil uses the tool. Any other moves the view, and so do two fingers.
 fn press(event: PointerEvent) {
   @pointers.press(event)
+  @marker = none
   is_in_soil = @viewport.point_under(event.x, event.y).y > 0
   @is_working = is_in_soil and garden.tool != :hand and event.button == 0 and @pointers.count() == 1
   garden.lift_tool()
@@ -68,4 +87,7 @@ pub view Stage() {
     on.contextmenu.prevent={}
     on.wheel.prevent={move_view(gestures.wheel(event, always_zooms: true))}
   ></canvas>
+  if @marker is some((x, y)) {
+    <div class="marker" style.left="{x}px" style.top="{y}px"></div>
+  }
 }
