@@ -1,4 +1,4 @@
-import ./rules/cell { Cell }
+import ./rules/cell { Cell, News }
 import ./rules/lattice
 import ./rules/round
 
@@ -73,4 +73,25 @@ test "every season's orchard starts with bare margins, which the proofs take fro
       here => not here.is_root() and here.thread.vigor == 0
     )
   }
+}
+
+// Whether a cell's news is no better than its own offer, or is fainter than a connected neighbor's.
+fn has_a_source(cells: [Cell], place: u32, own: u16, topic: fn(Cell) -> News) -> Bool {
+  here = cells[Int(place)]
+  way = topic(here).from else return topic(here).strength <= own
+  teller = cells[Int(lattice.neighbor(place, way))]
+  here.thread.is_joined(teller.thread, way) and topic(here).strength < topic(teller).strength
+}
+
+test "all of the first day's news can be followed along threads to a real offer" {
+  world = World.new(each(1..=8))
+  cells = world.market.cells.items()
+  for place, here in cells {
+    expect has_a_source(cells, u32(place), here.posted_demand(), c => c.demand)
+    expect has_a_source(cells, u32(place), here.posted_supply(), c => c.supply)
+    expect has_a_source(cells, u32(place), here.posted_frontier(), c => c.frontier)
+  }
+
+  expect cells.count(here => here.demand.strength > 0) > 30_000
+  expect cells.count(here => here.supply.strength > 0) > 1000
 }
