@@ -56,11 +56,21 @@ fn lay_cord(edit cells: [Cell], root: u32, pocket: Vec2) -> List<u32> {
     path.push(place)
   }
 
-  for k, step in path {
-    cells[Int(step)].supply = News { strength: u16(38_000 - (path.size - k) * 50) }
-  }
-
+  pass_word_back(edit cells, path)
   path
+}
+
+// A cord has news of whatever is at its end, which may be nothing if it was blocked on its way.
+fn pass_word_back(edit cells: [Cell], path: [u32]) {
+  var word = News { strength: cells[Int(path[path.size - 1])].posted_supply() }
+  for k, place in reverse path {
+    if k + 1 < path.size {
+      from = lattice.ways.first_where(way => lattice.neighbor(place, way) == path[k + 1])
+      word = News { strength: word.strength - min(word.strength, 50), from }
+    }
+
+    if word.strength > cells[Int(place)].supply.strength { cells[Int(place)].supply = word }
+  }
 }
 
 fn heading_of(toward: Vec2, swerve: F32) -> Heading {
