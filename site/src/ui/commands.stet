@@ -3,26 +3,26 @@ import widgets/shortcuts
 import ./garden
 import ./stage
 
-pub table Command | label: Str      | keys: Str {
-  fertilize       | "Fertilize"     | "f"
-  cut             | "Cut"           | "c"
-  move            | "Move"          | "m"
-  prices          | "Prices"        | "p"
-  pause           | "Pause"         | "s"
-  hurry           | "Hurry"         | "h"
-  about           | "About"         | "?"
-  shade_first     | "Shade Carmel"  | "1"
-  shade_second    | "Shade Marcona" | "2"
-  shade_third     | "Shade Sonora"  | "3"
-  shade_fourth    | "Shade Mission" | "4"
-  aim_up | "Move the marker up" | "i"
-  aim_left | "Move the marker left" | "j"
-  aim_down | "Move the marker down" | "k"
-  aim_right | "Move the marker right" | "l"
-  work_up | "Drag the tool up" | "shift+i"
-  work_left | "Drag the tool left" | "shift+j"
-  work_down | "Drag the tool down" | "shift+k"
-  work_right | "Drag the tool right" | "shift+l"
+pub table Command | label: Str              | keys: Str {
+  fertilize       | "Fertilize"             | "f"
+  cut             | "Cut"                   | "c"
+  move            | "Move"                  | "m"
+  prices          | "Prices"                | "p"
+  pause           | "Pause"                 | "s"
+  hurry           | "Hurry"                 | "h"
+  about           | "About"                 | "?"
+  shade_first     | "Shade Carmel"          | "1"
+  shade_second    | "Shade Marcona"         | "2"
+  shade_third     | "Shade Sonora"          | "3"
+  shade_fourth    | "Shade Mission"         | "4"
+  aim_up          | "Move the marker up"    | "i"
+  aim_left        | "Move the marker left"  | "j"
+  aim_down        | "Move the marker down"  | "k"
+  aim_right       | "Move the marker right" | "l"
+  work_up         | "Drag the tool up"      | "shift+i"
+  work_left       | "Drag the tool left"    | "shift+j"
+  work_down       | "Drag the tool down"    | "shift+k"
+  work_right      | "Drag the tool right"   | "shift+l"
 }
 
 pub var shows_about = false
