@@ -52,6 +52,7 @@ pub proof fn passes(now: Round, roots: [u32], light: Light, tips: [Tip], cells: 
   }
 
   claim every k, was in now.tips { steering.has_no_shortcut(tips[k], was, now.cells) }
+  claim every k, was in now.tips { dealing.holds_on_to_its_load(tips[k], was, now.cells) }
 }
 
 pub proof fn roots_are_paid(now: Round, tips: [Tip], cells: [Cell], light: Light) {

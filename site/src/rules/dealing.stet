@@ -59,6 +59,15 @@ pub spec fn was_not_robbed(tip: Tip, was: Tip, cells: [Cell]) -> Bool {
     and tip.purse.sugar >= (was.purse.sugar + grains * was.purse.ask()) / 2
 }
 
+// A spore spills its load for nothing, even into a root. So a tip that has one may become a spore
+// only if its thread is dead or it has heard of no buyer, however poor it is.
+pub spec fn holds_on_to_its_load(tip: Tip, was: Tip, cells: [Cell]) -> Bool {
+  here = cell.at(cells, was.at)
+  if was.errand != :spore and tip.errand == :spore and tip.purse.phosphorus > 0 {
+    here.thread.vigor == 0 or here.demand.strength == 0
+  }
+}
+
 // Whether a tip that came to `place` has the grains that went from there, and less sugar for each.
 pub spec fn found_a_buyer(grains: Int, place: Int, tips: [Tip], before: [Tip]) -> Bool {
   any k, was in before {

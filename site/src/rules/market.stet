@@ -164,6 +164,7 @@ pub fn Market.step(edit self, light: Light) {
 
   // Whatever counts as fair, nothing is taken for free from a tip or from a shaded tree's root.
   claim every k, was in tips_before { dealing.was_not_robbed(@tips.items()[k], was, before) }
+  claim every k, was in tips_before { dealing.holds_on_to_its_load(@tips.items()[k], was, before) }
   claim every place, was in before {
     lost = was.purse.phosphorus - @cells.items()[place].purse.phosphorus
     if lost > 0 and sunlight.is_shaded_root(was, light) {
@@ -201,6 +202,7 @@ fn Market.forage(edit self, light: Light) {
   claim hearsay.has_spread(@cells.items(), before)
   claim every k, was in tips_before { steering.has_no_shortcut(@tips.items()[k], was, before) }
   claim every here in @cells.items() { not here.is_on_sale or sunlight.is_shaded_root(here, light) }
+  claim every k, was in tips_before { dealing.holds_on_to_its_load(@tips.items()[k], was, before) }
   claim @last_round().cells == before and @last_round().tips == tips_before
   claim audit.is_fair(@last_round(), @tips.items(), @cells.items(), light)
 

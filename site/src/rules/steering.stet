@@ -30,6 +30,7 @@ pub spec fn has_no_shortcut(tip: Tip, was: Tip, cells: [Cell]) -> Bool {
 // `roots` lists the cells that have a root in them.
 pub inline fn steer(edit tip: Tip, cells: [Cell], roots: [u32], edit dice: Dice) {
   claim dealing.keeps_its_purse(tip, old tip, cells)
+  claim dealing.holds_on_to_its_load(tip, old tip, cells)
   claim keeps_to_threads(old tip.at, tip, cells) or (tip.errand == :spore and tip.purse == Purse {})
   claim growing.reaches_inside(tip)
 
