@@ -15,13 +15,13 @@ const sugar_per_light = 5
 // Below this much light, a tree gives up on its crop.
 pub const gloom = 64
 
-pub fn light_on(here: Cell, light: Light) -> u8 {
+fn light_on(here: Cell, light: Light) -> u8 {
   if here.tree is some(tree) { light[Int(tree)] } else { 0 }
 }
 
 // The most sugar that can appear in a cell in one tick.
 pub spec fn allowance(here: Cell, light: Light) -> Int {
-  if light_on(here, light) > 0 { most_per_tick } else { 0 }
+  if here.tree is some(tree) and light[Int(tree)] > 0 { most_per_tick } else { 0 }
 }
 
 // The most sugar that can vanish from a cell in one tick.
