@@ -5,7 +5,9 @@ import ./cell { Cell, News }
 import ./growing { has_tie }
 import ./lattice { Way, neighbor }
 
-// News loses no more than this in going from one cell to the next.
+// News loses between these amounts in going from one cell to the next. The least is all that puts
+// an end to old news that's going round a loop of thread.
+const least_fading = 30
 const most_fading = 160
 
 // Whether two living threads are tied together, from either end. `other` lies that way from `here`.
@@ -45,7 +47,8 @@ spec fn is_honest(
 ) -> Bool {
   way = topic(here).from else return topic(here).strength == own
   teller = cell.at(before, neighbor(place, way))
-  are_connected(here, teller, way) and own < topic(here).strength < topic(teller).strength
+  are_connected(here, teller, way)
+    and own < topic(here).strength <= topic(teller).strength - least_fading
 }
 
 // Whether a cell has heard all that it should from its neighbor in one direction.

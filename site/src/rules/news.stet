@@ -55,13 +55,14 @@ inline fn living(tie: Way?, place: u32, before: [Cell]) -> Way? {
 
 // A thick cord loses less of the news than a hair does. So tips prefer it, and thicken it further.
 fn fading(thread: Thread, way: Way) -> u16 {
-  claim result > 0
+  claim result >= 30
 
   straight = u16(30 + 1_200_000 / (min(thread.vigor, 1_000_000) + 15_000))
   if lattice.is_diagonal(way) { straight * 7 / 5 } else { straight }
 }
 
-// A cell ignores the echo of its own news, so word of a deal that's gone soon dies out.
+// A cell ignores the echo of its own news, so word of a deal that's gone soon dies out, unless the
+// threads make a loop. It goes round that until it has faded.
 fn better(known: News, heard: News, way: Way, loss: u16) -> News {
   if heard.from == lattice.opposite(way) or heard.strength <= loss { return known }
   if heard.strength - loss <= known.strength { return known }

@@ -60,6 +60,21 @@ test "beyond a cut, old news dies out" {
   expect cells[11].thread.stem is none and cells[11].thread.is_loose_end
 }
 
+test "in a loop of thread, word of a buyer that's gone fades out within 75 seconds" {
+  set_time_limit(2m)
+  var cells = thread_between(generous, Purse {})
+  cells[lattice.width + 15].thread = Thread { vigor: 1000, stem: 6, graft: 7 }
+  for edit here in cells {
+    if here.thread.is_alive() { here.thread.vigor = 1_000_000 }
+  }
+
+  spread(edit cells, 25)
+  expect cells[15].demand.strength > 50_000
+  cells[10].thread.vigor = 0
+  spread(edit cells, 75 * 30)
+  expect cells[10..].all(c => c.demand == News {})
+}
+
 test "rich soil is advertised, and so is a root's phosphorus if it's short of sugar" {
   expect Cell { purse: Purse { phosphorus: 40 } }.posted_supply() > 0
   expect Cell { tree: TreeId(0), purse: Purse { sugar: 10, phosphorus: 40 } }.posted_supply() > 0
