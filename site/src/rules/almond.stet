@@ -43,6 +43,16 @@ spec fn was_tended(here: Cell, was: Cell, light: Light) -> Bool {
     and if was.is_root() and not is_shaded { burned == drawn >= 0 } else { burned == 0 >= drawn }
 }
 
+// Whether each hanging almond has gone by its own tree's light. It isn't sold in the sun, and
+// doesn't fill in the shade.
+pub spec fn follow_their_trees(almonds: [Almond], before: [Almond], light: Light) -> Bool {
+  every number, was in before {
+    gained = almonds[number].lump.phosphorus - was.lump.phosphorus
+    is_shaded = light[number / per_tree % tree_count] < gloom
+    was.has_fallen or if is_shaded { gained <= 0 } else { gained >= 0 }
+  }
+}
+
 // Whether a cell is close to the grave of an almond that has fallen.
 pub spec fn is_by_a_grave(place: Int, almonds: [Almond]) -> Bool {
   any almond in almonds { almond.has_fallen and almond.lump.lies_near(place, 9) }
@@ -65,6 +75,7 @@ pub fn tree_of(number: Size) -> TreeId { u8(number / per_tree % tree_count) }
 pub fn tend(edit almonds: [Almond], edit cells: [Cell], roots: [u32], light: Light, tick: u32) {
   claim in_almonds(almonds) + buried(cells) == in_almonds(old almonds) + buried(old cells)
   claim were_tended(cells, old cells, light)
+  claim follow_their_trees(almonds, old almonds, light)
   claim growth(almonds, old almonds) <= cell.sugar(old cells) - cell.sugar(cells)
   claim every k, was in old cells {
     cells[k] == was or was.is_root() or is_by_a_grave(k, old almonds)
@@ -92,6 +103,7 @@ inline fn tend_in_order(
   claim never panics
   claim in_almonds(almonds) + buried(cells) == in_almonds(old almonds) + buried(old cells)
   claim were_tended(cells, old cells, light)
+  claim follow_their_trees(almonds, old almonds, light)
   claim growth(almonds, old almonds) <= cell.sugar(old cells) - cell.sugar(cells)
   claim every k, was in old cells {
     cells[k] == was or was.is_root() or is_by_a_grave(k, old almonds)
@@ -101,6 +113,7 @@ inline fn tend_in_order(
   for _ in 0..roots_per_tick {
     invariant in_almonds(almonds) + buried(cells) == in_almonds(old almonds) + buried(old cells)
     invariant growth(almonds, old almonds) <= cell.sugar(old cells) - cell.sugar(cells)
+    invariant follow_their_trees(almonds, old almonds, light)
 
     place = Int(cell.any_root(roots, edit dice))
     tree = cells.get(place)?.tree else continue
@@ -125,6 +138,7 @@ inline fn tend_in_order(
   rows = u32.wrap(cells.size / lattice.width)
   for number in 0..almonds.size {
     invariant growth(almonds, old almonds) <= cell.sugar(old cells) - cell.sugar(cells)
+    invariant follow_their_trees(almonds, old almonds, light)
 
     spec before = almonds
     almonds[number].age(edit cells, tree_of(number), rows, edit dice)

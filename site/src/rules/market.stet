@@ -158,6 +158,7 @@ pub fn Market.step(edit self, light: Light) {
 
   // The crop is tended, and then the tips have a fair round.
   claim almond.were_tended(@last_round().cells, before, light)
+  claim almond.follow_their_trees(@almonds.items(), (old self).almonds.items(), light)
   claim (old self).seeps_nearby(@last_round().cells)
   claim @last_round().tips == tips_before
   claim audit.is_fair(@last_round(), @tips.items(), @cells.items(), light)
@@ -180,6 +181,7 @@ pub fn Market.step(edit self, light: Light) {
 
 fn Market.move_lumps(edit self, light: Light) {
   claim almond.were_tended(@cells.items(), (old self).cells.items(), light)
+  claim almond.follow_their_trees(@almonds.items(), (old self).almonds.items(), light)
   claim (old self).seeps_nearby(@cells.items())
   claim @energy() + @crop_cost(old self) <= old @energy()
 
