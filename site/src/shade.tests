@@ -109,14 +109,20 @@ test "Marcona's crop streams away, its network dies back, and it recovers in the
   before = grains_of(world)
   sold += sell(edit world, 1, marcona)
   after = grains_of(world)
+  var all_gold_in = 0, all_gold_out = 0
   for x in 190..=350 by 20 {
     (violet_out, violet_in) = crossings(before, after, F32(x), is_violet)
     (gold_out, gold_in) = crossings(before, after, F32(x), is_gold)
     expect violet_out > 100 and gold_in > 100
 
     // Among Carmel's own roots, its trade runs every which way.
-    if x >= 250 { expect violet_out > violet_in * 3 and gold_in > gold_out * 2 }
+    if x < 250 { continue }
+    expect violet_out > violet_in * 3
+    (all_gold_in, all_gold_out) = (all_gold_in + gold_in, all_gold_out + gold_out)
   }
+
+  // Scouts are gold too, and in any one second a crowd of them may cross one line the other way.
+  expect all_gold_in > all_gold_out * 2
 
   sold += sell(edit world, 90, marcona)
   expect sold >= crop / 2
