@@ -295,3 +295,49 @@ test "on a phone, the panels fit and don't overlap" {
 test "a browser with no GPU is told why there's nothing to see" {
   expect open_tab("/").is_visible("This page needs WebGPU.")
 }
+
+// How many pixels wide a cell is, and which point is at the middle of a window of this size. A
+// sign's bottom left corner is 12 cells east of its trunk and 6 above the ground.
+fn view_of(tab: BrowserTab, width: F64, height: F64) -> (F64, Vec2) {
+  (marcona, sonora) = (tab.bounding_box("Shade Marcona"), tab.bounding_box("Shade Sonora"))
+  scale = (sonora.x - marcona.x) / 250
+  (across, down) = (width / 2 - sonora.x, height / 2 - sonora.y - sonora.height)
+  (scale, vec2(F32(649 + across / scale), F32(-6 + down / scale)))
+}
+
+fn resize(tab: BrowserTab, width: Int, height: Int) {
+  tab.resize(width, height)
+  wait(200ms)
+}
+
+test "a smaller window keeps the zoom, and the point at its middle" {
+  set_time_limit(80m)
+  tab = open_orchard(is_drawn: false)
+  tab.press("s")
+  resize(tab, 1280, 760)
+  for turn in [-700, -700, -700, -700, -18] { tab.scroll_by(css("canvas"), 0, F64(turn)) }
+  tab.press("m")
+  tab.point_at(css("canvas"), 900, 300)
+  tab.pointer_down()
+  tab.point_at(css("canvas"), 280, 400)
+  tab.pointer_up()
+  (scale, middle) = view_of(tab, 1280, 760)
+  expect 4.5 < scale < 5.5 and (middle - vec2(637, 80)).length() < 25
+
+  resize(tab, 900, 700)
+  (new_scale, new_middle) = view_of(tab, 900, 700)
+  expect (new_scale - scale).abs() < 0.001 and (new_middle - middle).length() < 1
+}
+
+test "a view that hasn't been moved fits a new window as a fresh page does" {
+  set_time_limit(80m)
+  tab = open_orchard(is_drawn: false)
+  resize(tab, 1280, 760)
+  tab.reload()
+  wait(200ms)
+  resize(tab, 390, 800)
+  refitted = view_of(tab, 390, 800)
+  tab.reload()
+  wait(200ms)
+  expect view_of(tab, 390, 800) == refitted
+}
