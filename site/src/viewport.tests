@@ -27,3 +27,51 @@ test "no gesture shows what's beyond the sides" (moves: List<(i16, i16, u8)>) {
     expect camera.top_left.x >= 0 and camera.top_left.x + camera.size.x <= 1024.01
   }
 }
+
+fn middle_of(viewport: Viewport) -> (F64, F64) {
+  viewport.placement.point_under(viewport.width / 2, viewport.height / 2)
+}
+
+// The nearest middle to `wanted` for a view of this length that stays between two limits.
+fn nearest_middle(wanted: F64, length: F64, low: F64, high: F64) -> F64 {
+  if length >= high - low { return (low + high) / 2 }
+  wanted.clamp(low + length / 2, high - length / 2)
+}
+
+type Side = u16 where 1 <= it <= 4000
+
+test "through any run of windows, a moved view is as near to where it was left as each allows" (
+  zoom: u8,
+  drag: (i16, i16),
+  windows: List<(Side, Side)>,
+) {
+  var viewport = sized(800, 500)
+  (dx, dy) = (F64(drag.0), F64(drag.1))
+  viewport.follow(Motion { x: 300, y: 400, dx, dy, scale: 1.1 + F64(zoom) / 16 })
+  (chosen_scale, (chosen_x, chosen_y)) = (viewport.scale(), middle_of(viewport))
+  for (width, height) in windows + [(800, 500)] {
+    viewport.resize(F64(width), F64(height))
+    (scale, (x, y)) = (viewport.scale(), middle_of(viewport))
+    expect scale == max(chosen_scale, F64(width) / 1024)
+    expect (x - nearest_middle(chosen_x, F64(width) / scale, 0, 1024)).abs() < 0.001
+    expect (y - nearest_middle(chosen_y, F64(height) / scale, sky_top, bedrock)).abs() < 0.001
+  }
+}
+
+test "a view that hasn't moved, or is zoomed all the way out, fits any new window afresh" (
+  first: (Side, Side),
+  second: (Side, Side),
+) {
+  if first == second { return }
+  var viewport = sized(F64(first.0), F64(first.1))
+  for scale in each([], [1.0], [3.0, 0.000001]) { viewport.follow(Motion { x: 0, y: 0, scale }) }
+  viewport.resize(F64(second.0), F64(second.1))
+  expect viewport.camera() == sized(F64(second.0), F64(second.1)).camera()
+}
+
+test "a phone that has only been panned keeps its place when it's a little shorter" {
+  var viewport = sized(380, 760)
+  viewport.follow(Motion { x: 0, y: 0, dx: -250 })
+  viewport.resize(380, 700)
+  expect (viewport.scale(), middle_of(viewport).0) == (1, 637)
+}
