@@ -10,15 +10,31 @@ const bedrock = 430.0
 
 const closest_scale = 24.0
 
-pub type Viewport { width: F64 = 0.0, height: F64 = 0.0, placement: Placement = Placement {} }
+// A zoom, and the point of the world that's at the middle of the window.
+data Focus { scale: F64, middle: (F64, F64) }
+
+// `chosen` is where the gardener last moved the view to, unless that was all the way out. It
+// outlasts a window that's too large for it, so a phone that's turned and turned back is as it was.
+pub type Viewport {
+  width: F64 = 0.0,
+  height: F64 = 0.0,
+  placement: Placement = Placement {},
+  chosen: Focus? = none,
+}
 
 pub fn Viewport.new() -> Viewport { Viewport {} }
 
-// A window that changes size starts over, with the world filling it.
+// A window that changes size keeps the gardener's place. With none to keep, the world fills it.
 pub fn Viewport.resize(edit self, window_width: F64, window_height: F64) {
   if window_width == @width and window_height == @height { return }
   (@width, @height) = (window_width, window_height)
-  @reset()
+  if @chosen is some(focus) { @look_at(focus) } else { @reset() }
+}
+
+fn Viewport.look_at(edit self, focus: Focus) {
+  (scale, (x, y)) = (max(focus.scale, @widest_scale()), focus.middle)
+  @placement = Placement { x: @width / 2.0 - x * scale, y: @height / 2.0 - y * scale, scale }
+  @keep_in_bounds()
 }
 
 fn Viewport.reset(edit self) {
@@ -35,8 +51,17 @@ pub fn Viewport.size(self) -> (F64, F64) { (@width, @height) }
 pub fn Viewport.scale(self) -> F64 { @placement.scale }
 
 pub fn Viewport.follow(edit self, motion: Motion) {
+  before = @placement
   @placement.follow(motion, min_scale: @widest_scale(), max_scale: closest_scale)
   @keep_in_bounds()
+
+  // A gesture that the limits have stopped isn't a move, though it may round the last digit.
+  shift = (@placement.x - before.x).abs() + (@placement.y - before.y).abs()
+  if @scale() <= @widest_scale() {
+    @chosen = none
+  } else if @scale() != before.scale or shift > 0.001 {
+    @chosen = Focus { scale: @scale(), middle: @placement.point_under(@width / 2.0, @height / 2.0) }
+  }
 }
 
 fn Viewport.keep_in_bounds(edit self) {

@@ -75,3 +75,10 @@ test "a phone that has only been panned keeps its place when it's a little short
   viewport.resize(380, 700)
   expect (viewport.scale(), middle_of(viewport).0) == (1, 637)
 }
+
+test "a drag that goes nowhere isn't a move" {
+  var viewport = sized(3276, 3577)
+  viewport.follow(Motion { x: 0, y: 0, dy: 50 })
+  viewport.resize(380, 760)
+  expect viewport.camera() == sized(380, 760).camera()
+}
