@@ -1,5 +1,5 @@
 import shading { Vec2, vec2 }
-import test_tabs { BrowserTab, css, open_tab, wait }
+import test_tabs { BrowserTab, becomes_true, css, open_tab, wait }
 import ./browsing {
   brightness, color_at, color_of, count_along, drag_through, let_pass, open_orchard, replant,
 }
@@ -202,6 +202,36 @@ test "the keys work, a new orchard can be planted, and the page outlives its GPU
   expect tab.is_visible("This page needs WebGPU.")
   wait(5s)
   expect tab.texts(css(".ledger dd")) == second_orchard
+}
+
+// What a screen reader is told without being asked.
+fn announced(tab: BrowserTab) -> List<Text> {
+  tab.texts(css("[aria-live], [role=status], [role=alert]")).filter(text => not text.is_blank())
+}
+
+const restart_notice =
+  "The browser took the GPU away, so the orchard has started again from its first day."
+
+test "an orchard that a lost GPU has restarted says so for ten seconds, and no other does" {
+  set_time_limit(80m)
+  tab = open_orchard(is_drawn: false)
+  wait(600ms)
+  tab.press("s")
+  expect announced(tab) == []
+  expect tab.texts(css(".ledger dd")) != ledger_of(World.new(1))
+
+  // The GPU may be gone for longer than the notice lasts.
+  tab.lose_gpu(missing_for: 30s)
+  wait(29s)
+  expect announced(tab) == []
+  expect becomes_true(5s, () => tab.count(css(".ledger dd")) > 0)
+  expect tab.texts(css(".ledger dd")) == ledger_of(World.new(1))
+  wait(10s)
+  expect tab.is_visible(restart_notice)
+  expect announced(tab).any(text => text.contains(restart_notice))
+
+  replant(tab)
+  expect announced(tab) == [] and not tab.is_visible(restart_notice)
 }
 
 test "+ zooms in once About, which says so, has been closed" {
