@@ -14,6 +14,8 @@ canvas { position: fixed; inset: 0; width: 100%; height: 100%; touch-action: non
 
 .notice { position: fixed; inset: 40% 1rem auto; text-align: center; color: #f3ead9; }
 
+.toasts { --toasts-inset: auto 0.75rem 9rem auto; }
+
 .signs { position: fixed; inset: 0; overflow: clip; pointer-events: none; }
 .sign {
   position: absolute;

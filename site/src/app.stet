@@ -3,6 +3,7 @@ import browser
 import gpu
 import graphics
 import widgets/shortcuts
+import widgets/toasts
 import ./look/lens { Lens }
 import ./look/picture { Picture }
 import ./ui/about { About }
@@ -21,6 +22,7 @@ claim never uses World.sprinkle except [do_the_gardening]
 claim never uses World.cut except [do_the_gardening]
 
 var has_gpu: Bool? = none
+var has_lost_an_orchard = false
 var listener = shortcuts.Listener()
 
 // A browser may take its GPU away, as after a long sleep, and then have none for a while.
@@ -30,11 +32,20 @@ task find_gpu {
     if @has_gpu == true {
       await gpu.lost()
       figures.forget()
-      @has_gpu = none
+      (@has_gpu, @has_lost_an_orchard) = (none, true)
     }
 
     await sleep(2s)
   }
+}
+
+// This kind of toast goes when its action is stopped, so it isn't left over a newly planted
+// orchard.
+action explain_the_restart() {
+  restart if running
+
+  notice = "The browser took the GPU away, so the orchard has started again from its first day."
+  _ = await toasts.show_with_button(notice, "OK", duration: 20s)
 }
 
 task play {
@@ -46,6 +57,10 @@ task play {
   var last_frame = await Window.next_frame(), time = 0.0, ticks_due = 0.0, next_census = 0.0
   figures.forget()
   garden.forget_strokes()
+
+  // This comes after a frame, so that its time doesn't run out in a hidden tab.
+  if @has_lost_an_orchard { explain_the_restart() } else { explain_the_restart.stop() }
+  @has_lost_an_orchard = false
   loop {
     now = await Window.next_frame()
 
@@ -132,5 +147,7 @@ view Page() {
     } else if @has_gpu == false {
       <p class="notice">"This page needs WebGPU."</p>
     }
+
+    <toasts.ToastList/>
   </main>
 }
