@@ -24,6 +24,24 @@ test "only the pellets that land in the soil are counted" {
   expect world.market.pellets.items().sum(pellet => Int(pellet.phosphorus)) == 7500
 }
 
+test "while it's paused, pellets change no cell until they make way, and then only nearby ones" {
+  var world = World.new(1)
+  before = world.market.cells.items().map(here => here)
+  world.sprinkle(shading.vec2(300, 150), shading.vec2(300, 150), 128)
+  expect world.market.cells.items() == before
+
+  world.sprinkle(shading.vec2(800, 150), shading.vec2(800, 150), 128)
+  var gained = 0
+  for place, here in world.market.cells.items() {
+    if here == before[place] { continue }
+    expect (place % lattice.width - 300).abs() <= 15 and (place / lattice.width - 150).abs() <= 15
+    expect not here.is_root()
+    gained += Int(here.purse.phosphorus) - before[place].purse.phosphorus
+  }
+
+  expect gained == 192_000
+}
+
 test "a spade that's dragged across the sky cuts nothing" {
   var world = World.new(1)
   world.cut(shading.vec2(10, -100), shading.vec2(1000, -100))

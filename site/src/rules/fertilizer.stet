@@ -2,7 +2,9 @@
 import gpu
 import ./cell { Cell, buried }
 import ./dice { Dice }
+import ./lattice
 import ./lump { Lump, only_soil_gains }
+import ./trade { most_grains }
 
 pub const pellet_grains = 1500
 
@@ -24,6 +26,26 @@ pub spec fn in_pellets(pellets: [Lump]) -> Int { pellets.sum(pellet => Int(pelle
 // Whether a cell is close to a pellet that has something left.
 pub spec fn is_by_a_pellet(place: Int, pellets: [Lump]) -> Bool {
   any pellet in pellets { pellet.phosphorus > 0 and pellet.lies_near(place, 6) }
+}
+
+// Whether the only cells that differ are within `radius` of a pellet that had grains.
+pub spec fn melts_within(radius: Int, pellet: Lump, cells: [Cell], before: [Cell]) -> Bool {
+  every k, was in before {
+    cells[k] == was or (pellet.phosphorus > 0 and pellet.lies_near(k, radius))
+  }
+}
+
+// Whether an ordinary pellet has only soil for six cells around, all with room for its grains.
+pub spec fn lies_in_the_open(pellet: Lump, cells: [Cell]) -> Bool {
+  (column, row) = (pellet.bed % lattice.width, pellet.bed / lattice.width)
+  pellet.phosphorus <= pellet_grains
+    and 6 < column < lattice.width - 7
+    and 6 <= row < min(cells.size, 1 << 32) / lattice.width - 6
+    and every k, here in cells {
+      if pellet.lies_near(k, 6) {
+        not here.is_root() and here.purse.phosphorus + pellet.phosphorus <= most_grains
+      }
+    }
 }
 
 // One tick for all of the pellets. There are few, so one of the GPU's threads sees to them all.
@@ -58,6 +80,10 @@ pub fn make_way(edit pellets: [Lump], slot: Size, edit cells: [Cell], tick: u32)
   require slot < pellets.size
   claim in_pellets(pellets) + buried(cells) == in_pellets(old pellets) + buried(old cells)
   claim only_soil_gains(cells, old cells)
+  claim melts_within(126, old pellets[slot], cells, old cells)
+  claim if lies_in_the_open(old pellets[slot], old cells) {
+    melts_within(6, old pellets[slot], cells, old cells) and pellets[slot].phosphorus == 0
+  }
 
   (pellet_count, cell_count) = (pellets.size, cells.size)
   gpu.each_index(1, k => {
@@ -75,9 +101,25 @@ inline fn dissolve_at_once(edit pellets: [Lump], slot: Size, edit cells: [Cell],
   claim never panics
   claim in_pellets(pellets) + buried(cells) == in_pellets(old pellets) + buried(old cells)
   claim only_soil_gains(cells, old cells)
+  claim melts_within(126, old pellets[slot], cells, old cells)
+  claim if lies_in_the_open(old pellets[slot], old cells) {
+    melts_within(6, old pellets[slot], cells, old cells) and pellets[slot].phosphorus == 0
+  }
 
   var dice = Dice.new(tick, u32.wrap(slot + 2))
   for tries in seepage * tries_per_radius..lump.widest * tries_per_radius {
+    invariant pellets[slot].bed == old pellets[slot].bed
+    invariant pellets[slot].phosphorus <= old pellets[slot].phosphorus
+    invariant melts_within(126, old pellets[slot], cells, old cells)
+
+    // In the open, no try misses, so it's gone before the radius grows.
+    invariant if lies_in_the_open(old pellets[slot], old cells) {
+      lies_in_the_open(pellets[slot], cells)
+        and melts_within(6, old pellets[slot], cells, old cells)
+        and pellets[slot].phosphorus
+          <= max(pellet_grains - 100 * (tries - seepage * tries_per_radius), 0)
+    }
+
     if pellets[slot].phosphorus == 0 { return }
     pellets[slot].dissolve(edit cells, u32(tries) / tries_per_radius, 100, edit dice)
   }

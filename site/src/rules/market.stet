@@ -110,6 +110,16 @@ pub fn Market.sprinkle(edit self, bed: u32) {
   claim lump.only_soil_gains(@cells.items(), (old self).cells.items())
   claim @tips.items() == (old self).tips.items() and @almonds.items() == (old self).almonds.items()
 
+  // No cell changes, except near the pellet that has to make way, if that has any grains left.
+  spec displaced = (old self).pellets.items()[old @next_pellet]
+  spec soil = (old self).cells.items()
+  claim if displaced.phosphorus == 0 { @cells.items() == soil }
+  claim fertilizer.melts_within(126, displaced, @cells.items(), soil)
+  claim if fertilizer.lies_in_the_open(displaced, soil) {
+    fertilizer.melts_within(6, displaced, @cells.items(), soil)
+      and @pellets.items()[old @next_pellet] == Lump { phosphorus: pellet_grains, bed }
+  }
+
   slot = @next_pellet
   @cells.edit_items((edit cells) => {
     @pellets.edit_items(
