@@ -89,3 +89,27 @@ test "a ripe almond falls, rots around its grave, and makes way for another" {
 
   expect nearby == ripe
 }
+
+// Of 8,000 of a tree's almonds, how many are buried in each tree's quarter of the orchard.
+fn graves_by_quarter(tree: TreeId, edit dice: Dice) -> List<Int> {
+  var counts = List.filled(tree_count, 0)
+  for _ in 0..8000 {
+    column = Int(lattice.column_of(grave_near(tree, 280, edit dice)))
+    counts[((column - 12) / 250).clamp(0, 3)] += 1
+  }
+
+  counts
+}
+
+test "of trees that bear alike, each gets back from a neighbor about what it gives" (seed: u32) {
+  var dice = Dice.new(seed, 0)
+  gifts = List.filled_by(tree_count, tree => graves_by_quarter(TreeId(tree), edit dice))
+  for giver in 0..tree_count {
+    for taker in 0..tree_count {
+      expect (gifts[giver][taker] - gifts[taker][giver]).abs() < 300
+    }
+
+    // That's what restocks the soil under a tree that has sold its crop.
+    if giver > 0 { expect gifts[giver][giver - 1] > 500 }
+  }
+}
