@@ -1,9 +1,11 @@
 // What comes of sprinkling fertilizer, in whole orchards. This takes a few minutes.
 import shading { vec2 }
 import ./census
+import ./planting
 import ./rules/almond
-import ./rules/cell { Cell }
+import ./rules/cell { Cell, TreeId, tree_count }
 import ./rules/lattice
+import ./wood
 import ./world { World, ticks_per_second }
 
 // A square of soil that's large enough to catch every pellet that's sprinkled at its middle.
@@ -84,4 +86,31 @@ test "a handful of fertilizer in bare soil is found, and most is sold to the tre
   strays = harvest.dug + (harvest.left else patch.grains(world)) - world.added
   expect 0 <= strays and harvest.sold - strays > world.added / 2
   expect ledger_total(world) == stock + world.added
+}
+
+fn pass(edit world: World, seconds: Int) {
+  for _ in 0..seconds * ticks_per_second { world.step() }
+}
+
+// Puts a handful under each trunk of an orchard of this age, ten cells above the bedrock. Returns
+// the trees whose handfuls are still whole after three minutes. Only digging takes from the soil.
+pub fn untouched_at_the_bedrock(season: Int, seconds_old: Int) -> List<Int> {
+  var world = World.new(season), whole = List<(Int, Patch, Int)>()
+  pass(edit world, seconds_old)
+  for tree in 0..tree_count {
+    middle = wood.foot_of(TreeId(tree)) + vec2(0, planting.depth - 10)
+    patch = Patch { x: middle.x.to_int_clamped(0, 1023), y: planting.depth - 10 }
+    whole.push((tree, patch, patch.grains(world) + 15_000))
+    world.sprinkle(middle, middle, 10)
+  }
+
+  expect world.added == 60_000
+  for _ in 0..180 / 5 {
+    pass(edit world, 5)
+    expect world.market.pellets.items().all(pellet => pellet.phosphorus == 0)
+    whole.retain(((_, patch, grains)) => patch.grains(world) >= grains)
+    if whole.is_empty() { break }
+  }
+
+  whole.map(((tree, _, _)) => tree)
 }
