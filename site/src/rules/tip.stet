@@ -120,9 +120,11 @@ fn grow(edit tip: Tip, edit here: Cell, stride: Stride) -> Bool {
   true
 }
 
+// A scout leaves what it finds to the fetchers. If it filled up and went home, nothing would grow
+// beyond the first pockets.
 fn dig(edit tip: Tip, edit here: Cell) -> Bool {
   room = full_load - min(tip.purse.phosphorus, full_load)
-  trade.hand_over(edit here.purse, edit tip.purse, room)
+  tip.errand != :scout and trade.hand_over(edit here.purse, edit tip.purse, room)
 }
 
 fn bargain(edit tip: Tip, edit root: Cell) -> Bool {

@@ -43,6 +43,11 @@ test "a tip digs until it's full, or the soil is empty" {
   expect after_meeting(Tip { ..fetcher, purse: Purse { phosphorus: 4 } }, soil).1 == soil
 }
 
+test "a scout doesn't stop to dig" {
+  soil = Cell { purse: Purse { phosphorus: 9 }, thread: alive }
+  expect after_meeting(Tip { at: 5, errand: :scout }, soil).1 == soil
+}
+
 test "a seller trades with a root, unless it has heard of a much better one" {
   seller = Tip { at: 5, errand: :sell, purse: Purse { phosphorus: 4 } }
   expect after_meeting(seller, root(130, 7)).0.purse == Purse { sugar: 3 + 3 + 3 + 3 }
