@@ -3,7 +3,7 @@ import test_tabs { BrowserTab, becomes_true, css, open_tab, wait }
 import ./browsing {
   brightness, color_at, color_of, count_along, drag_through, let_pass, open_orchard, replant,
 }
-import ./browsing { is_blossom, is_brown, is_clay, is_gold, is_green, is_thread, is_violet }
+import ./browsing { is_blossom, is_brown, is_clay, is_gold, is_green, is_slate, is_thread, is_violet }
 import ./census
 import ./look/almonds
 import ./look/lens { knot }
@@ -23,7 +23,7 @@ fn some_cells(world: World, is_wanted: fn(Cell, Vec2) -> Bool) -> List<Vec2> {
   List.filled_by(20, k => found[k * found.size / 20])
 }
 
-test "the first screen has sky, blossom, almonds, grass, roots and phosphorus, each in its place" {
+test "the first screen has sky, blossom, almonds, grass, roots, ore and rock, each in its place" {
   set_time_limit(80m)
   tab = open_orchard()
   sky = color_at(tab, 262, -180)
@@ -31,6 +31,10 @@ test "the first screen has sky, blossom, almonds, grass, roots and phosphorus, e
   expect brightness(color_at(tab, 512, -66)) > 740
   expect count_along(tab, 240, 280, -4, is_green) > 10
   expect brightness(color_at(tab, 500, 390)) < 110
+
+  // The bedrock is paler than the soil that lies on it.
+  expect count_along(tab, 20, 60, 276, is_slate) == 0
+  expect count_along(tab, 20, 60, 290, is_slate) > 25
   for foot in [137, 387, 637, 887] {
     expect count_along(tab, foot - 20, foot + 20, -105, is_blossom) > 10
     expect brightness(color_at(tab, F64(foot), -28)) < 200
@@ -151,17 +155,17 @@ test "fertilizer and the spade each leave their mark where they're used" {
   tab = open_orchard()
   stock = census.take_of(World.new(1).market).read().phosphorus()
   expect tab.texts(css(".total")) == ["{stock.with_commas()} grains of phosphorus"]
-  expect count_along(tab, 490, 510, 380, is_violet) == 0
-  drag_through(tab, [(500, 380)])
+  expect count_along(tab, 40, 60, 265, is_violet) == 0
+  drag_through(tab, [(50, 265)])
   wait(100ms)
-  expect count_along(tab, 490, 510, 372, color => color.b > 230) > 0
+  expect count_along(tab, 40, 60, 257, color => color.b > 230) > 0
 
   tab.click("Cut")
-  expect count_along(tab, 540, 560, 385, is_clay) == 0
-  drag_through(tab, [(520, 385), (600, 385)])
+  expect count_along(tab, 90, 110, 270, is_clay) == 0
+  drag_through(tab, [(70, 270), (150, 270)])
   let_pass(tab, 1s)
-  expect count_along(tab, 490, 510, 380, is_violet) > 3
-  expect count_along(tab, 540, 560, 385, is_clay) > 3
+  expect count_along(tab, 40, 60, 265, is_violet) > 3
+  expect count_along(tab, 90, 110, 270, is_clay) > 3
   expect tab.texts(css(".total"))
     == ["{(stock + 15_000).with_commas()} grains of phosphorus, 15,000 from you"]
 }

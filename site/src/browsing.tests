@@ -76,4 +76,5 @@ pub fn is_blossom(color: TestColor) -> Bool {
 pub fn is_green(color: TestColor) -> Bool { color.g > color.r and color.g > Int(color.b) + 25 }
 pub fn is_brown(color: TestColor) -> Bool { color.r > 70 and color.r > Int(color.b) + 25 }
 pub fn is_clay(color: TestColor) -> Bool { color.r > 80 and color.r > Int(color.g) + 25 }
+pub fn is_slate(color: TestColor) -> Bool { color.b > color.r and 85 < brightness(color) < 200 }
 pub fn is_thread(color: TestColor) -> Bool { color.b > 70 and color.g > Int(color.r) + 8 }

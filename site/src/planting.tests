@@ -24,7 +24,8 @@ test "roots stay in the ground, and boughs stay out of it" (seed: u8) {
 
 test "there's no cell in the sky, in the margins or below the soil" {
   expect cell_under(vec2(5.9, 2.1)) == 2053
-  for at in [vec2(5, -0.1), vec2(0.5, 9), vec2(1023.5, 9), vec2(5, 400)] {
+  expect cell_under(vec2(5, 279.9)) is not none
+  for at in [vec2(5, -0.1), vec2(0.5, 9), vec2(1023.5, 9), vec2(5, 280)] {
     expect cell_under(at) is none
   }
 }

@@ -6,7 +6,7 @@ import ./rules/lattice
 // The view never strays above the first of these heights or below the second, unless the window is
 // taller than both together.
 const sky_top = -190.0
-const bedrock = 430.0
+const rock_bottom = 430.0
 
 const closest_scale = 24.0
 
@@ -67,7 +67,7 @@ pub fn Viewport.follow(edit self, motion: Motion) {
 fn Viewport.keep_in_bounds(edit self) {
   scale = @placement.scale
   @placement.x = min(max(@placement.x, @width - lattice.width * scale), 0.0)
-  (highest, lowest) = (@height - bedrock * scale, -sky_top * scale)
+  (highest, lowest) = (@height - rock_bottom * scale, -sky_top * scale)
   @placement.y = if highest > lowest {
     (highest + lowest) / 2.0
   } else {

@@ -8,7 +8,7 @@ test "a wide window shows the whole orchard" {
   expect sized(2048, 1200).camera() == Camera2d { top_left: vec2(0, -190), size: vec2(1024, 600) }
 }
 
-test "a phone shows one tree, from the sky to the bedrock" {
+test "a phone shows one tree, from the sky into the bedrock" {
   expect sized(380, 760).camera() == Camera2d { top_left: vec2(197, -260), size: vec2(380, 760) }
 }
 
@@ -54,7 +54,7 @@ test "through any run of windows, a moved view is as near to where it was left a
     (scale, (x, y)) = (viewport.scale(), middle_of(viewport))
     expect scale == max(chosen_scale, F64(width) / 1024)
     expect (x - nearest_middle(chosen_x, F64(width) / scale, 0, 1024)).abs() < 0.001
-    expect (y - nearest_middle(chosen_y, F64(height) / scale, sky_top, bedrock)).abs() < 0.001
+    expect (y - nearest_middle(chosen_y, F64(height) / scale, sky_top, rock_bottom)).abs() < 0.001
   }
 }
 

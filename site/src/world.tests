@@ -1,3 +1,4 @@
+import ./census
 import ./rules/cell { Cell, News }
 import ./rules/lattice
 import ./rules/round
@@ -81,6 +82,11 @@ test "every season's orchard starts with all of its tips on living threads" {
   cells = world.market.cells.items()
   expect world.market.tips.size == 100_000 <= round.most_tips
   expect world.market.tips.items().all(tip => cells[Int(tip.at)].thread.is_alive())
+}
+
+test "the first three orchards are fed on no more phosphorus than when their soil was 400 deep" {
+  (season, most) = each((1, 3_287_296), (2, 3_287_975), (3, 3_400_158))
+  expect census.take_of(World.new(season).market).read().phosphorus() <= most
 }
 
 test "every season's orchard starts with bare margins, which the proofs take from there" {

@@ -1,4 +1,4 @@
-// The soil in its layers, and the phosphorus that lies in it.
+// The soil in its layers, the phosphorus that lies in it, and the rock beneath.
 import shading { Rgb, Vec2, floor, fract, noise, random, rgb, saturate, sin, smoothstep, vec2 }
 import ../planting
 import ../rules/cell { Cell }
@@ -12,16 +12,29 @@ pub inline fn color_at(at: Vec2, cells: [Cell], lens: Lens) -> Rgb {
   ground = earth(at, lens)
   stones = stone(at, 17, lens) + stone(at + 77, 6.1, lens) * 0.5
   found = survey(at, cells)
-  trenched(ground.mix(ground * 1.7 + 0.002, stones), at, found.y) + ore(at, found.x, lens)
+  soil = trenched(ground.mix(ground * 1.7 + 0.002, stones), at, found.y) + ore(at, found.x, lens)
+  below = at.y - planting.depth - noise(vec2(at.x / 37, 3.5)) * 4 - noise(vec2(at.x / 6, 9.5)) * 1.2
+  if below < -lens.pixel { soil } else { soil.mix(rock(at, below, lens), lens.coverage(-below)) }
 }
 
-// It's dark, so that the threads show, and it cools from humus to clay to bedrock.
+// Slate, in tilted beds that are cracked into blocks. It fades with the distance `below` its top.
+fn rock(at: Vec2, below: F32, lens: Lens) -> Rgb {
+  tilted = (at.y + at.x * 0.035 + noise(at * vec2(0.009, 0.02)) * 22 + noise(at * 0.12) * 2) / 15
+  bed = floor(tilted)
+  along = (at.x + at.y * 0.4 + noise(at * 0.09) * 7) / 70 + noise(vec2(at.x / 90, bed * 7.3)) * 2
+  shade = 0.7 + noise(vec2(floor(along) * 3.7, bed * 5.1)) * 0.6 - fract(tilted) * 0.3
+  to_crack = min((0.5 - (fract(tilted) - 0.5).abs()) * 15, (0.5 - (fract(along) - 0.5).abs()) * 60)
+  face = shade * (0.85 + noise(at * 0.7) * 0.3) * (1 - lens.coverage(to_crack - 0.45) * 0.7)
+  rgb(0.017, 0.02, 0.03) * (face * (0.2 + smoothstep(110, 0, below)) + smoothstep(2.5, 0, below))
+}
+
+// It's dark, so that the threads show, and it cools from humus to clay.
 fn earth(at: Vec2, lens: Lens) -> Rgb {
   depth = at.y + (noise(at * vec2(0.007, 0.012)) - 0.5) * min(at.y, 60)
   layers = rgb(0.045, 0.022, 0.011)
     .mix(rgb(0.016, 0.009, 0.007), smoothstep(0, 36, depth))
-    .mix(rgb(0.007, 0.0055, 0.008), smoothstep(60, 220, depth))
-    .mix(rgb(0.003, 0.004, 0.008), smoothstep(240, 420, depth))
+    .mix(rgb(0.007, 0.0055, 0.008), smoothstep(60, 180, depth))
+    .mix(rgb(0.003, 0.004, 0.008), smoothstep(180, 300, depth))
   seams = noise(vec2(at.x / 130, depth / 7))
   grit =
     (noise(at * 0.6) - 0.5) * 0.5 + (noise(at * 3.1) - 0.5) * smoothstep(0.5, 0.1, lens.pixel) * 0.5
