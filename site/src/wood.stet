@@ -42,7 +42,7 @@ const crown_habit = Habit {
 const limb_length: F32 = 4
 const twig_radius: F32 = 0.22
 
-pub fn foot_of(tree: TreeId) -> Vec2 { vec2(137 + F32(tree) * 250, 0) }
+pub fn foot_of(tree: TreeId) -> Vec2 { vec2(F32(cell.trunk_column(tree)), 0) }
 pub fn nearest_tree(x: F32) -> TreeId { u8(((x - 12) / 250).to_int_clamped(0, 3)) }
 
 // The tree that's at a place above the ground, or near enough for a tap.

@@ -1,7 +1,7 @@
 // What the trees want phosphorus for. An almond fills from its tree's roots and falls, and then a
 // worm drags it under, where it rots into a new pocket for the fungus to find.
 import gpu
-import ./cell { Cell, TreeId, buried, tree_count }
+import ./cell { Cell, TreeId, buried, tree_count, trunk_column }
 import ./dice { Dice }
 import ./lattice
 import ./lump { Lump, only_soil_gains }
@@ -203,8 +203,15 @@ inline fn Almond.age(edit self, edit cells: [Cell], tree: TreeId, rows: u32, edi
   }
 }
 
-// Somewhere below the roots, under this tree or halfway to its neighbors.
+// Somewhere below the roots of this tree, or now and then of a neighbor. Neighbors give each other
+// the same share, so phosphorus drifts only from a tree that bears well to one that doesn't.
 fn grave_near(tree: TreeId, rows: u32, edit dice: Dice) -> u32 {
-  column = u32(tree) * 228 + 20 + dice.below(300)
+  host = match dice.below(8) {
+    0 if tree > 0 => tree - 1
+    1 if tree < tree_count - 1 => tree + 1
+    else => tree
+  }
+
+  column = trunk_column(host) - 100 + dice.below(200)
   lattice.cell_at(column, rows / 4 + dice.below(rows / 16 * 9 + 1))
 }

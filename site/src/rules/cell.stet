@@ -8,6 +8,8 @@ import ./trade { Purse }
 pub const tree_count = 4
 pub type TreeId = u8 where it < tree_count
 
+pub fn trunk_column(tree: TreeId) -> u32 { 137 + u32(tree) * 250 }
+
 // Word of a deal. `strength` says how good it sounds from here, and is 0 if there's no word. `from`
 // is the neighbor that passed it on, or none if the deal is in this very cell.
 pub data News { strength: u16 = 0, from: Way? = none }
