@@ -69,11 +69,22 @@ fn next_errand(tip: Tip, here: Cell, edit dice: Dice) -> Errand {
   if not here.thread.is_alive() or (is_hopeless and dice.one_in(150)) { return :spore }
   if load >= full_load { return :sell }
   match tip.errand {
-    :sell if load == 0 => if dice.one_in(3) { :scout } else { :fetch }
+    :sell if load == 0 => after_a_sale(edit dice)
+    :retire if not can_grow => if load > 0 { :sell } else { :spore }
     :scout if not can_grow or dice.one_in(500) => if load > 0 { :sell } else { :fetch }
     :fetch if load > 0 and dice.one_in(60) => :sell
     :fetch if can_grow and (here.supply.strength == 0 or dice.one_in(400)) => :scout
     else => tip.errand
+  }
+}
+
+// Every tree has some root that bids well, so news alone never draws tips from a crowded tree to a
+// hungry one. Retiring does, since a spore wakes wherever there's sugar going unsold.
+fn after_a_sale(edit dice: Dice) -> Errand {
+  match dice.below(6) {
+    0 => :retire
+    1 => :scout
+    else => :fetch
   }
 }
 

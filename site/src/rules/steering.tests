@@ -35,13 +35,23 @@ test "sellers turn toward the buyer, and fetchers toward the find" {
   expect outcomes(fetcher, signposted()).count(tip => tip.at == middle + 1) > 90
 }
 
-test "a tip that's full goes to sell, and one that has sold out goes to look for more" {
+test "a tip that's full goes to sell, and one that has sold out looks for more or retires" {
   full = Tip { at: middle, errand: :fetch, purse: Purse { phosphorus: 4 } }
   expect outcomes(full, signposted()).all(tip => tip.errand == :sell)
 
   sold_out = outcomes(Tip { at: middle, errand: :sell, purse: Purse { sugar: 40 } }, signposted())
-  expect 20 < sold_out.count(tip => tip.errand == :scout) < 46
-  expect sold_out.all(tip => tip.errand is :scout | :fetch)
+  expect 8 < sold_out.count(tip => tip.errand == :scout) < 26
+  expect 8 < sold_out.count(tip => tip.errand == :retire) < 26
+  expect sold_out.all(tip => tip.errand is :scout | :fetch | :retire)
+}
+
+test "a tip that retires becomes a spore once its sugar is spent, unless it has a load to sell" {
+  spent = Tip { at: middle, errand: :retire, purse: Purse { sugar: 2 } }
+  expect outcomes(spent, signposted()).all(tip => tip.errand == :spore)
+  laden = Tip { ..spent, purse: Purse { phosphorus: 1 } }
+  expect outcomes(laden, signposted()).all(tip => tip.errand == :sell)
+  unspent = Tip { ..spent, purse: Purse { sugar: 3 } }
+  expect outcomes(unspent, signposted()).all(tip => tip.errand == :retire)
 }
 
 test "a scout at a loose end reaches onward, if it has the sugar" {

@@ -23,8 +23,9 @@ const starving = 500
 const tolerance = 9000
 
 // A scout opens new ground, a fetcher goes for phosphorus, and a seller takes it to market. A tip
-// that gives up, or whose thread has died, becomes a spore.
-pub type Errand = scout | fetch | sell | spore
+// that gives up, or whose thread has died, becomes a spore. So does one that retires, once it has
+// fed its sugar to the threads.
+pub type Errand = scout | fetch | sell | retire | spore
 
 // `came` is the way that it went in the last tick, and `reaching` is growth that it's about to try.
 // It ignores the news for another `roaming` ticks.
@@ -124,7 +125,7 @@ fn grow(edit tip: Tip, edit here: Cell, stride: Stride) -> Bool {
 // beyond the first pockets.
 fn dig(edit tip: Tip, edit here: Cell) -> Bool {
   room = full_load - min(tip.purse.phosphorus, full_load)
-  tip.errand != :scout and trade.hand_over(edit here.purse, edit tip.purse, room)
+  tip.errand is :fetch | :sell and trade.hand_over(edit here.purse, edit tip.purse, room)
 }
 
 fn bargain(edit tip: Tip, edit root: Cell) -> Bool {
@@ -138,8 +139,12 @@ fn bargain(edit tip: Tip, edit root: Cell) -> Bool {
 }
 
 // Tips feed the threads that they use. Only one in a crowd is heard, so it pays for them all.
-// Scouts save their sugar for new ground.
+// Scouts save their sugar for new ground, and a tip that's retiring gives half of what's left.
 fn pay_toll(edit tip: Tip, edit thread: Thread, crowd: u32, edit dice: Dice) {
+  if tip.errand == :retire {
+    return thread.feed(edit tip.purse.sugar, tip.purse.sugar / 2)
+  }
+
   spare = if tip.errand == :scout { 0 } else { tip.purse.sugar - min(tip.purse.sugar, savings) }
   share = u16((u32(spare) * min(crowd, 128) + dice.below(256)) / 256)
   thread.feed(edit tip.purse.sugar, if thread.vigor < starving { max(share, 1) } else { share })

@@ -78,6 +78,12 @@ test "a scout feeds an old thread only if it's starving" {
   expect after_meeting(scout, Cell { thread: Thread { vigor: 9 } }).0.purse.sugar == 199
 }
 
+test "a tip that's retiring feeds half of its sugar to the thread, and doesn't dig" {
+  retiring = Tip { at: 5, errand: :retire, purse: Purse { sugar: 41 } }
+  (tip, here) = after_meeting(retiring, Cell { purse: Purse { phosphorus: 9 }, thread: alive })
+  expect (tip.purse, here.thread.vigor) == (Purse { sugar: 21 }, 1000 + 20 * 256)
+}
+
 test "only a root that's brimming with sugar wakes a spore" {
   expect after_meeting(Tip { at: 5 }, root(brimming, 0)).0.errand == :scout
   expect after_meeting(Tip { at: 5 }, root(brimming - 1, 0)).0.errand == :spore
