@@ -22,6 +22,9 @@ const starving = 500
 // A tip sells to a root whose price sounds nearly as good as the best that it has heard of.
 const tolerance = 9000
 
+// News of a hungry root is this loud some fifty cells away.
+const near_a_buyer = 55_000
+
 // A scout opens new ground, a fetcher goes for phosphorus, and a seller takes it to market. A tip
 // that gives up, or whose thread has died, becomes a spore. So does one that retires, once it has
 // fed its sugar to the threads.
@@ -121,11 +124,13 @@ fn grow(edit tip: Tip, edit here: Cell, stride: Stride) -> Bool {
   true
 }
 
-// A scout leaves what it finds to the fetchers. If it filled up and went home, nothing would grow
-// beyond the first pockets.
+// Far from the market, a scout leaves what it finds to the fetchers. If it filled up and went home,
+// nothing would grow beyond the first pockets.
 fn dig(edit tip: Tip, edit here: Cell) -> Bool {
+  is_passing_by = tip.errand == :scout and here.demand.strength < near_a_buyer
+  if is_passing_by or tip.errand == :retire { return false }
   room = full_load - min(tip.purse.phosphorus, full_load)
-  tip.errand is :fetch | :sell and trade.hand_over(edit here.purse, edit tip.purse, room)
+  trade.hand_over(edit here.purse, edit tip.purse, room)
 }
 
 fn bargain(edit tip: Tip, edit root: Cell) -> Bool {

@@ -43,9 +43,12 @@ test "a tip digs until it's full, or the soil is empty" {
   expect after_meeting(Tip { ..fetcher, purse: Purse { phosphorus: 4 } }, soil).1 == soil
 }
 
-test "a scout doesn't stop to dig" {
-  soil = Cell { purse: Purse { phosphorus: 9 }, thread: alive }
-  expect after_meeting(Tip { at: 5, errand: :scout }, soil).1 == soil
+test "a scout stops to dig only near a buyer" {
+  (scout, ore) = (Tip { at: 5, errand: :scout }, Purse { phosphorus: 9 })
+  far = Cell { purse: ore, thread: alive, demand: News { strength: 54_999 } }
+  expect after_meeting(scout, far).1 == far
+  near = Cell { ..far, demand: News { strength: 55_000 } }
+  expect after_meeting(scout, near).0.purse.phosphorus == 4
 }
 
 test "a seller trades with a root, unless it has heard of a much better one" {
