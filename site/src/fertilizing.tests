@@ -70,7 +70,7 @@ fn ledger_total(world: World) -> Int { census.take_of(world.market).read().phosp
 
 test "a handful of fertilizer in bare soil is found, and most is sold to the trees in a minute" {
   set_time_limit(60m)
-  (season, patch) = each((1, Patch { x: 320, y: 140 }), (2, Patch { x: 200, y: 140 }))
+  (season, patch) = each((1, Patch { x: 280, y: 80 }), (2, Patch { x: 310, y: 130 }))
   var world = World.new(season)
   stock = ledger_total(world)
   expect patch.threads(world) == 0
@@ -113,4 +113,10 @@ pub fn untouched_at_the_bedrock(season: Int, seconds_old: Int) -> List<Int> {
   }
 
   whole.map(((tree, _, _)) => tree)
+}
+
+// slow/ tries more orchards.
+test "in the first orchard, tips dig at the bedrock under every trunk within three minutes" {
+  set_time_limit(60m)
+  expect untouched_at_the_bedrock(1, 30) == []
 }

@@ -15,8 +15,8 @@ pub const depth = 280
 // Thicker roots are corky, and don't trade.
 const thickest_feeder: F32 = 0.8
 
-// Where the large pockets of phosphorus are. They're all below most of the roots.
-pub fn pockets(edit rng: Rng) -> List<Vec2> { List.filled_by(54, _ => somewhere(edit rng, 125)) }
+// Where the large pockets of phosphorus are. They're all below the roots.
+pub fn pockets(edit rng: Rng) -> List<Vec2> { List.filled_by(60, _ => somewhere(edit rng, 160)) }
 
 pub fn soil(roots: [Limb], large_pockets: [Vec2], edit rng: Rng) -> List<Cell> {
   var cells = List.filled(width * depth, Cell {})

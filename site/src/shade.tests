@@ -164,7 +164,7 @@ test "Mission sells off its crop, in the third orchard" {
 fn threads_after(edit world: World, seconds: Int, shaded: [TreeId]) -> Int {
   for _ in 0..seconds / 5 {
     pass(edit world, 5, shaded)
-    expect census.take_of(world.market).read().phosphorus() == 3_210_348
+    expect census.take_of(world.market).read().phosphorus() == 3_188_585
   }
 
   census.take_of(world.market).read().threads
