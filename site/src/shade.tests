@@ -23,7 +23,7 @@ fn pass(edit world: World, seconds: Int, shaded: [TreeId]) {
   }
 }
 
-fn half_a_minute_into(season: Int) -> World {
+pub fn half_a_minute_into(season: Int) -> World {
   var world = World.new(season)
   pass(edit world, 30, [])
   world
@@ -91,6 +91,42 @@ fn crossings(before: [Grain], after: [Grain], x: F32, is_wanted: fn(Grain) -> Bo
   (west, east)
 }
 
+// The grains of each color that have crossed the line at `x`. Out is west, away from Marcona.
+data Traffic { x: Int, violet_out: Int = 0, violet_in: Int = 0, gold_out: Int = 0, gold_in: Int = 0 }
+
+// Shades Marcona for 40 seconds, and returns how many grains it has sold. The sale is under way
+// after 20, and the rest are all counted, since a crowd of scouts can swamp any one second.
+pub fn expect_a_stream_from_marcona(edit world: World) -> Int {
+  seconds = 20
+
+  // Carmel's trunk is at 137 and Marcona's at 387, so these lines go from roots to roots.
+  var lines = List.filled_by(9, k => Traffic { x: 190 + k * 20 })
+  var sold = sell(edit world, 20, marcona), before = grains_of(world)
+  for _ in 0..seconds {
+    sold += sell(edit world, 1, marcona)
+    after = grains_of(world)
+    for edit line in lines {
+      (violet_out, violet_in) = crossings(before, after, F32(line.x), is_violet)
+      (gold_out, gold_in) = crossings(before, after, F32(line.x), is_gold)
+      (line.violet_out, line.violet_in) = (line.violet_out + violet_out, line.violet_in + violet_in)
+      (line.gold_out, line.gold_in) = (line.gold_out + gold_out, line.gold_in + gold_in)
+    }
+
+    before = after
+  }
+
+  for line in lines {
+    expect line.violet_out > 100 * seconds and line.gold_in > 100 * seconds
+
+    // Among Carmel's own roots, its trade runs every which way.
+    if line.x < 250 { continue }
+    expect line.violet_out > line.violet_in * 3
+    expect line.gold_in > line.gold_out * 2
+  }
+
+  sold
+}
+
 // A hull starts to turn violet when it's 45 percent ripe.
 fn violet_almonds(world: World, tree: TreeId) -> Int {
   world.market.almonds.items()
@@ -104,27 +140,7 @@ test "Marcona's crop streams away, its network dies back, and it recovers in the
   (crop, threads) = (held_by(world.market, marcona), threads_under(world, marcona))
   expect violet_almonds(world, marcona) > 3
 
-  // Carmel's trunk is at 137 and Marcona's at 387, so these lines go from roots to roots.
-  var sold = sell(edit world, 29, marcona)
-  before = grains_of(world)
-  sold += sell(edit world, 1, marcona)
-  after = grains_of(world)
-  var all_gold_in = 0, all_gold_out = 0
-  for x in 190..=350 by 20 {
-    (violet_out, violet_in) = crossings(before, after, F32(x), is_violet)
-    (gold_out, gold_in) = crossings(before, after, F32(x), is_gold)
-    expect violet_out > 100 and gold_in > 100
-
-    // Among Carmel's own roots, its trade runs every which way.
-    if x < 250 { continue }
-    expect violet_out > violet_in * 3
-    (all_gold_in, all_gold_out) = (all_gold_in + gold_in, all_gold_out + gold_out)
-  }
-
-  // Scouts are gold too, and in any one second a crowd of them may cross one line the other way.
-  expect all_gold_in > all_gold_out * 2
-
-  sold += sell(edit world, 90, marcona)
+  sold = expect_a_stream_from_marcona(edit world) + sell(edit world, 80, marcona)
   expect sold >= crop / 2
   expect violet_almonds(world, marcona) == 0
 
