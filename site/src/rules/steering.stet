@@ -11,6 +11,9 @@ import ./trade { Purse }
 // Soil with this much phosphorus is worth growing into, however crowded it is.
 const rich_soil = 8
 
+// No pocket sounds as good as this. A scout that hears it drops its search, and joins the buyers.
+const nearby_sale = 57_000
+
 // Whether a tip has stayed where it was, or has gone one cell along a thread.
 pub spec fn keeps_to_threads(from: u32, to: Tip, cells: [Cell]) -> Bool {
   way = to.came else return to.at == from
@@ -71,7 +74,12 @@ fn next_errand(tip: Tip, here: Cell, edit dice: Dice) -> Errand {
   match tip.errand {
     :sell if load == 0 => after_a_sale(edit dice)
     :retire if not can_grow => if load > 0 { :sell } else { :spore }
-    :scout if not can_grow or dice.one_in(500) => if load > 0 { :sell } else { :fetch }
+    :scout if not can_grow or dice.one_in(500) or here.supply.strength > nearby_sale => if load
+        > 0 {
+      :sell
+    } else {
+      :fetch
+    }
     :fetch if load > 0 and dice.one_in(60) => :sell
     :fetch if can_grow and (here.supply.strength == 0 or dice.one_in(400)) => :scout
     else => tip.errand

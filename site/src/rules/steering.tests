@@ -54,6 +54,17 @@ test "a tip that retires becomes a spore once its sugar is spent, unless it has 
   expect outcomes(unspent, signposted()).all(tip => tip.errand == :retire)
 }
 
+test "a scout turns to fetching when it hears of a sale, but not of the richest pocket" {
+  var cells = signposted()
+  scout = Tip { at: middle, errand: :scout, purse: Purse { sugar: 20 } }
+  cells[Int(middle)].supply.strength = Cell { purse: Purse { phosphorus: 65_535 } }.posted_supply()
+  expect outcomes(scout, cells).count(tip => tip.errand == :scout) > 95
+
+  stall = Cell { tree: cell.TreeId(0), purse: Purse { phosphorus: 8 }, is_on_sale: true }
+  cells[Int(middle)].supply.strength = stall.posted_supply()
+  expect outcomes(scout, cells).all(tip => tip.errand == :fetch)
+}
+
 test "a scout at a loose end reaches onward, if it has the sugar" {
   scout = Tip { at: middle + 5, errand: :scout, purse: Purse { sugar: 20 } }
   expect outcomes(scout, signposted()).count(tip => tip.target() == middle + 6) > 60
