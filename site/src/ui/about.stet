@@ -24,7 +24,7 @@ pub view About() {
     </p>
     <ul>
       <li>"Shade a tree. It stops bidding and sells off its crop, and the violet turns around."</li>
-      <li>"Fertilize a quiet corner, and see how long the news takes to bring a crowd."</li>
+      <li>"Fertilize among a tree's lowest roots, and watch the news bring a crowd."</li>
       <li>"Turn on Prices, and cut a ring around a busy pocket."</li>
       <li>"Scroll, pinch or press + to get close enough to follow one grain."</li>
     </ul>
