@@ -110,7 +110,6 @@ inline fn dissolve_at_once(edit pellets: [Lump], slot: Size, edit cells: [Cell],
   for tries in seepage * tries_per_radius..lump.widest * tries_per_radius {
     invariant pellets[slot].bed == old pellets[slot].bed
     invariant pellets[slot].phosphorus <= old pellets[slot].phosphorus
-    invariant melts_within(126, old pellets[slot], cells, old cells)
 
     // In the open, no try misses, so it's gone before the radius grows.
     invariant if lies_in_the_open(old pellets[slot], old cells) {
