@@ -3,7 +3,9 @@ import test_tabs { BrowserTab, becomes_true, css, open_tab, wait }
 import ./browsing {
   brightness, color_at, color_of, count_along, drag_through, let_pass, open_orchard, replant,
 }
-import ./browsing { is_blossom, is_brown, is_clay, is_gold, is_green, is_slate, is_thread, is_violet }
+import ./browsing {
+  is_blossom, is_brown, is_clay, is_gold, is_green, is_slate, is_thread, is_violet,
+}
 import ./census
 import ./look/almonds
 import ./look/lens { knot }

@@ -92,7 +92,13 @@ fn crossings(before: [Grain], after: [Grain], x: F32, is_wanted: fn(Grain) -> Bo
 }
 
 // The grains of each color that have crossed the line at `x`. Out is west, away from Marcona.
-data Traffic { x: Int, violet_out: Int = 0, violet_in: Int = 0, gold_out: Int = 0, gold_in: Int = 0 }
+data Traffic {
+  x: Int,
+  violet_out: Int = 0,
+  violet_in: Int = 0,
+  gold_out: Int = 0,
+  gold_in: Int = 0,
+}
 
 // Shades Marcona for 40 seconds, and returns how many grains it has sold. The sale is under way
 // after 20, and the rest are all counted, since a crowd of scouts can swamp any one second.

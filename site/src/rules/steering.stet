@@ -71,15 +71,13 @@ fn next_errand(tip: Tip, here: Cell, edit dice: Dice) -> Errand {
   is_hopeless = here.demand.strength == 0 or (load == 0 and not can_grow)
   if not here.thread.is_alive() or (is_hopeless and dice.one_in(150)) { return :spore }
   if load >= full_load { return :sell }
+
+  hears_a_sale = here.supply.strength > nearby_sale
+  trading = if load > 0 { Errand.sell } else { Errand.fetch }
   match tip.errand {
     :sell if load == 0 => after_a_sale(edit dice)
     :retire if not can_grow => if load > 0 { :sell } else { :spore }
-    :scout if not can_grow or dice.one_in(500) or here.supply.strength > nearby_sale => if load
-        > 0 {
-      :sell
-    } else {
-      :fetch
-    }
+    :scout if not can_grow or dice.one_in(500) or hears_a_sale => trading
     :fetch if load > 0 and dice.one_in(60) => :sell
     :fetch if can_grow and (here.supply.strength == 0 or dice.one_in(400)) => :scout
     else => tip.errand
