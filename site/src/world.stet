@@ -1,6 +1,7 @@
 // The orchard and the market beneath it.
 import random
 import shading { Vec2, direction, saturate }
+import ./books/books { Books }
 import ./mycelium
 import ./planting
 import ./rules/cell { TreeId, tree_count }
@@ -19,6 +20,7 @@ const sack = 600_000_000
 // the gardener has sprinkled.
 pub type World {
   pub readonly market: Market,
+  pub readonly books: Books,
   pub readonly limbs: List<Limb>,
   pub readonly shade: [F32; tree_count] = [0; tree_count],
   pub readonly added: Int = 0,
@@ -38,8 +40,8 @@ pub fn World.new(seed: Int) -> World {
   pockets = planting.pockets(edit rng)
   var cells = planting.soil(roots, pockets, edit rng)
   tips = mycelium.sow(edit cells, first_finds(pockets), tip_count, edit rng)
-  market = Market.new(cells, tips, planting.crop(edit rng))
-  World { market, limbs: roots + crowns }
+  crop = planting.crop(edit rng)
+  World { market: Market.new(cells, tips, crop), books: Books.new(cells, crop), limbs: roots + crowns }
 }
 
 // Each tree's fungus has already found a few of the pockets near it.
@@ -89,4 +91,5 @@ pub fn World.step(edit self) {
   }
 
   @market.step(light)
+  @books.write_up(@market)
 }

@@ -66,7 +66,7 @@ test "a cut follows the spade and goes nowhere else, wherever the stroke starts 
 ) {
   set_time_limit(5m)
   soil = List.filled(lattice.width * planting.depth, Cell {})
-  var world = World { market: Market.new(soil, [], []), limbs: [] }
+  var world = World { market: Market.new(soil, [], []), books: Books.new(soil, []), limbs: [] }
   (from, to) = (in_or_around_the_soil(start), in_or_around_the_soil(end))
   world.cut(from, to)
 

@@ -184,7 +184,7 @@ inline fn fullest(almonds: [Almond], tree: TreeId) -> Size {
   best
 }
 
-fn Almond.on_the_bough(self) -> u32 {
+pub fn Almond.on_the_bough(self) -> u32 {
   if @has_fallen { 0 } else { @lump.phosphorus }
 }
 

@@ -79,13 +79,13 @@ spec fn Market.seeps_nearby(self, cells: [Cell]) -> Bool {
 }
 
 // How things stood in the last tick, once the lumps had moved and before anyone met.
-spec fn Market.last_round(self) -> Round {
+pub inline fn Market.last_round(self) -> Round {
   Round {
     tips: @spare_tips.items(),
     cells: @spare_cells.items(),
     tickets: @tickets.items(),
     crowds: @crowds.items(),
-    tick: u32.wrap(@tick - 1),
+    tick: @tick -% 1,
   }
 }
 

@@ -1,0 +1,65 @@
+// One root's record of what has passed between it and the tips.
+import ../rules/cell { TreeId }
+import ../rules/round { Round }
+import ../rules/trade { Purse }
+
+// Grains of phosphorus that went one way, and the sugar that was paid for them. A tree's sugar
+// outgrows 32 bits in a few hours, so these are Ints even on the GPU.
+pub data Flow { grains: Int = 0, sugar: Int = 0 }
+
+pub fn Flow.plus(self, other: Flow) -> Flow {
+  Flow { grains: @grains + other.grains, sugar: @sugar + other.sugar }
+}
+
+// A root's or a tree's deals, added up.
+pub data Turnover { bought: Flow = Flow {}, sold: Flow = Flow {} }
+
+pub fn Turnover.plus(self, other: Turnover) -> Turnover {
+  Turnover { bought: @bought.plus(other.bought), sold: @sold.plus(other.sold) }
+}
+
+pub type Party = tip | root
+
+// All that one tip and one root traded in one tick. `ask` is the seller's opening ask, and `bid` is
+// the buyer's opening bid.
+pub data Deal { seller: Party, flow: Flow, ask: u32, bid: u32, tick: u32 }
+
+// `place` is the root's cell, and `spilled` is how many grains it has had for nothing.
+pub data Account {
+  place: Size,
+  tree: TreeId,
+  turnover: Turnover = Turnover {},
+  spilled: Int = 0,
+  last_deal: Deal? = none,
+}
+
+// Works out the root's meeting again, since the sun and the toll hide the pay by the end of a tick.
+pub inline fn Account.enter(edit self, round: Round) {
+  visitor = round.tips.get(round.winner(@place)) else return
+  was = round.cells.get(@place)?.purse else return
+  now = round.cell_after_meeting(@place).purse
+  if now.phosphorus == was.phosphorus { return }
+
+  if visitor.errand == :spore {
+    @spilled += Int(now.phosphorus) - was.phosphorus
+  } else {
+    @enter_deal(deal_between(visitor.purse, was, now, round.tick))
+  }
+}
+
+// The deal that took a root's purse from `was` to `now`, with a tip that came with `visitor`.
+fn deal_between(visitor: Purse, was: Purse, now: Purse, tick: u32) -> Deal {
+  (grains, pay) = (Int(now.phosphorus) - was.phosphorus, Int(was.sugar) - now.sugar)
+  if grains > 0 {
+    Deal { seller: :tip, flow: Flow { grains, sugar: pay }, ask: visitor.ask(), bid: was.bid(), tick }
+  } else {
+    flow = Flow { grains: -grains, sugar: -pay }
+    Deal { seller: :root, flow, ask: was.ask(), bid: visitor.bid(), tick }
+  }
+}
+
+fn Account.enter_deal(edit self, deal: Deal) {
+  entry = if deal.seller == :tip { Turnover { bought: deal.flow } } else { Turnover { sold: deal.flow } }
+  @turnover = @turnover.plus(entry)
+  @last_deal = deal
+}
