@@ -23,7 +23,7 @@ canvas { position: fixed; inset: 0; width: 100%; height: 100%; touch-action: non
   gap: 0;
   grid-template-columns: 100%;
   justify-items: start;
-  width: 6.9rem;
+  width: 7.6rem;
   height: auto;
   padding: 0.2rem 0.55rem 0.25rem;
   translate: 0 -100%;
@@ -63,7 +63,7 @@ canvas.with-hand { cursor: grab; }
 .blue { color: #7fa6ff; }
 .red { color: #ff7b72; }
 
-.sign small { color: inherit; font-size: 0.75rem; font-weight: 400; font-variant-numeric: tabular-nums; }
+.sign small, .sign .rate { color: inherit; font-size: 0.75rem; font-weight: 400; font-variant-numeric: tabular-nums; }
 .sign .chart { width: 100%; height: 12px; overflow: visible; fill: none; stroke: #ffc65c; }
 .sign .chart polyline { vector-effect: non-scaling-stroke; }
 

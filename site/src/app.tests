@@ -1,5 +1,6 @@
 import shading { Vec2, vec2 }
 import test_tabs { BrowserTab, becomes_true, css, open_tab, wait }
+import ./bookkeeping
 import ./browsing {
   brightness, color_at, color_of, count_along, drag_through, let_pass, open_orchard, replant,
 }
@@ -84,6 +85,7 @@ test "the GPU's world is the CPU's, and its threads, grains and worms are drawn 
   tab.click("Pause")
   let_pass(tab, 600ms)
   twin = twin_of(tab, 145)
+  expect tab.texts(css(".sign .rate")) == bookkeeping.signs_of(twin)
 
   crop = twin.market.almonds.items()
   stalk =
@@ -202,6 +204,7 @@ test "the keys work, a new orchard can be planted, and the page outlives its GPU
   second_orchard = ledger_of(World.new(2))
   expect tab.texts(css(".ledger dd")) == second_orchard
   expect tab.count(css(".sign[aria-pressed=true], dialog")) == 0
+  expect tab.texts(css(".sign .rate")) == List.filled(4, Text("no deals"))
 
   tab.lose_gpu()
   wait(3s)

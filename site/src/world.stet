@@ -41,7 +41,11 @@ pub fn World.new(seed: Int) -> World {
   var cells = planting.soil(roots, pockets, edit rng)
   tips = mycelium.sow(edit cells, first_finds(pockets), tip_count, edit rng)
   crop = planting.crop(edit rng)
-  World { market: Market.new(cells, tips, crop), books: Books.new(cells, crop), limbs: roots + crowns }
+  World {
+    market: Market.new(cells, tips, crop),
+    books: Books.new(cells, crop),
+    limbs: roots + crowns,
+  }
 }
 
 // Each tree's fungus has already found a few of the pockets near it.

@@ -1,5 +1,6 @@
 import ../rules/lattice { cell_at }
 import ../rules/lump { Lump }
+import ../rules/round { Round }
 import ../rules/sunlight { Light }
 import ../rules/thread { Thread }
 import ../rules/tip { Tip }
@@ -92,4 +93,25 @@ test "an almond is counted as it falls, with the grains that it has then, and on
   }
 
   expect not bed.market.almonds.items()[20].has_fallen
+}
+
+test "a deal is recent for at least 8 seconds, and no more than 12, whenever it's made" {
+  set_time_limit(2m)
+  var bed = bed_with(Purse { sugar: 1200 }, [seller])
+
+  // The books see the sale's round on a tick of our choosing, and rounds with no tips after that.
+  bed.market.step(sunlight.full_sun)
+  (sale, start) = (bed.market.last_round(), u32(each(0, 1, 119, 120, 1000)))
+  var account = Account { place, tree: 1 }
+  account.enter(Round { ..sale, tick: start })
+  for age in 1..=u32(400) {
+    if age <= 8 * 30 {
+      expect account.recent().bought == Flow { grains: 4, sugar: 172 }
+    }
+
+    if age > 12 * 30 { expect account.recent() == Turnover {} }
+    account.enter(Round { ..sale, tips: [], tick: start + age })
+  }
+
+  expect account.turnover.bought == Flow { grains: 4, sugar: 172 }
 }

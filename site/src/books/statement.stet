@@ -1,7 +1,7 @@
 // Adds up a tree's books.
 import gpu
 import ../rules/almond
-import ../rules/cell { TreeId }
+import ../rules/cell { TreeId, tree_count }
 import ../rules/market { Market }
 import ./account { Turnover }
 import ./books { Books }
@@ -42,7 +42,11 @@ inline fn of_stalk(number: Size, tree: TreeId, books: Books, market: Market) -> 
   windfall = books.windfalls.items().get(number) else return Statement {}
   fruit = market.almonds.items().get(number) else return Statement {}
   if almond.tree_of(number) != tree { return Statement {} }
-  Statement { almonds_dropped: windfall.almonds, dropped: windfall.grains, held: fruit.on_the_bough() }
+  Statement {
+    almonds_dropped: windfall.almonds,
+    dropped: windfall.grains,
+    held: fruit.on_the_bough(),
+  }
 }
 
 fn Statement.plus(self, other: Statement) -> Statement {
@@ -54,4 +58,26 @@ fn Statement.plus(self, other: Statement) -> Statement {
     dropped: @dropped + other.dropped,
     held: @held + other.held,
   }
+}
+
+// Each tree's deals in the last 8 to 12 seconds.
+pub type Recent = [Turnover; tree_count]
+const no_deals: Recent = [Turnover {}; tree_count]
+
+pub fn recent(books: Books) -> gpu.Value<Recent> {
+  gpu.reduce(
+    books.accounts.size,
+    no_deals,
+    (a, b) => tree_by_tree(a, b),
+    k => {
+      var deals = no_deals
+      if books.accounts.items().get(k) is some(root) { deals[Int(root.tree)] = root.recent() }
+      deals
+    },
+  )
+}
+
+fn tree_by_tree(take sums: Recent, others: Recent) -> Recent {
+  for tree in 0..tree_count { sums[tree] = sums[tree].plus(others[tree]) }
+  sums
 }

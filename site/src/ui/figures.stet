@@ -1,5 +1,6 @@
 // The latest census, and the panel that shows where the phosphorus is.
 import gpu
+import ../books/statement { Recent }
 import ../census { Census }
 import ../world { World }
 
@@ -8,12 +9,17 @@ pub const history_length = 60
 // The oldest is first. `added` is what the gardener had sprinkled when the last was taken.
 pub var history: List<Census> = []
 var added = 0
+pub var recent_deals: Recent? = none
 
-pub fn count(world: World) { collect(census.take_of(world.market), world.added) }
+pub fn count(world: World) {
+  collect(census.take_of(world.market), world.added)
+  collect_deals(statement.recent(world.books))
+}
 
 pub fn forget() {
   collect.stop()
-  @history = []
+  collect_deals.stop()
+  (@history, @recent_deals) = ([], none)
 }
 
 action collect(take pending: gpu.Value<Census>, added_so_far: Int) {
@@ -22,6 +28,12 @@ action collect(take pending: gpu.Value<Census>, added_so_far: Int) {
   @history.push(await pending.read())
   @added = added_so_far
   if @history.size > history_length { _ = @history.remove(0) }
+}
+
+action collect_deals(take pending: gpu.Value<Recent>) {
+  skip if running
+
+  @recent_deals = await pending.read()
 }
 
 pub view Ledger() {

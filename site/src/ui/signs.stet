@@ -1,9 +1,10 @@
-// The sign beside each tree, which gives its price, and shades it when it's pressed.
+// The sign beside each tree, which gives its prices, and shades it when it's pressed.
 import icons { Icon }
 import shading { vec2 }
 import ../census { Stall }
 import ../rules/cell { TreeId, tree_count }
 import ../wood
+import ../wording
 import ./figures
 import ./garden
 import ./stage
@@ -37,6 +38,9 @@ view Sign(tree: TreeId) {
       <Icon name={if @is_shaded { icons.umbrella } else { icons.sun }}/>{names[Int(tree)]}
     </strong>
     <Price stalls={figures.history.map(census => census.stalls[Int(tree)])}/>
+    if figures.recent_deals is some(recent) {
+      <span class="rate">{wording.going_rate(recent[Int(tree)])}</span>
+    }
   </button>
 }
 
