@@ -45,6 +45,7 @@ canvas { position: fixed; inset: 0; width: 100%; height: 100%; touch-action: non
 
 canvas.with-fertilizer, canvas.with-spade { cursor: crosshair; }
 canvas.with-hand { cursor: grab; }
+canvas.with-loupe { cursor: pointer; }
 
 .marker {
   position: fixed;
@@ -82,13 +83,22 @@ canvas.with-hand { cursor: grab; }
 
 .caption {
   position: fixed;
-  inset: auto 26rem 0.9rem 25rem;
+  inset: auto 30rem 0.9rem 25rem;
   text-align: center;
   color: #d9cfbf;
   text-shadow: 0 0 4px black, 0 0 8px black;
   pointer-events: none;
 }
 .caption p { margin: 0; }
+
+.inspection { position: fixed; top: 0.75rem; right: 0.75rem; width: 20rem; padding: 0.3rem 0.8rem 0.55rem; font-size: 0.75rem; }
+.inspection header { display: flex; align-items: center; justify-content: space-between; margin-right: -0.5rem; }
+.inspection h2 { margin: 0; font: 400 1rem/1.3 var(--font-heading); }
+.inspection dl { display: block; margin: 0; font-variant-numeric: tabular-nums; }
+.inspection dl > div { display: flex; justify-content: space-between; gap: 0.6rem; }
+.inspection dt { color: #b5ab9b; font-size: inherit; white-space: nowrap; }
+.inspection dd { margin: 0; text-align: right; }
+.inspection span { white-space: nowrap; }
 
 .about { width: 34rem; }
 .about h2 { font: 400 1.4rem var(--font-heading); }

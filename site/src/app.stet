@@ -7,9 +7,11 @@ import widgets/toasts
 import ./look/lens { Lens }
 import ./look/picture { Picture }
 import ./ui/about { About }
+import ./ui/card { Card }
 import ./ui/commands
 import ./ui/figures { Ledger }
 import ./ui/garden
+import ./ui/inspector
 import ./ui/signs { Signs }
 import ./ui/stage { Stage }
 import ./ui/toolbar { Caption, Toolbar }
@@ -32,6 +34,7 @@ task find_gpu {
     if @has_gpu == true {
       await gpu.lost()
       figures.forget()
+      inspector.close()
       (@has_gpu, @has_lost_an_orchard) = (none, true)
     }
 
@@ -57,6 +60,7 @@ task play {
   var last_frame = await Window.next_frame(), time = 0.0, ticks_due = 0.0, next_census = 0.0
   figures.forget()
   garden.forget_strokes()
+  inspector.close()
 
   // This comes after a frame, so that its time doesn't run out in a hidden tab.
   if @has_lost_an_orchard { explain_the_restart() } else { explain_the_restart.stop() }
@@ -94,6 +98,7 @@ task play {
 
     if figures.history.last() is some(census) { picture.tend_blossom(census, F32(ticks)) }
     picture.draw(canvas, world, lens, F32(ticks))
+    inspector.refresh(world, now)
   }
 }
 
@@ -123,7 +128,7 @@ fn do_the_gardening(edit world: World, seconds: F64) {
     :fertilizer =>
       world.sprinkle(stroke.from, stroke.to, if stroke.is_over { handful } else { poured })
     :spade => world.cut(stroke.from, stroke.to)
-    :hand => {}
+    :hand | :loupe => {}
   }
 }
 
@@ -143,6 +148,7 @@ view Page() {
       <Ledger/>
       <Caption/>
       <Toolbar/>
+      <Card/>
       if commands.shows_about { <About/> }
     } else if @has_gpu == false {
       <p class="notice">"This page needs WebGPU."</p>

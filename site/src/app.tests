@@ -7,6 +7,7 @@ import ./browsing {
 import ./browsing {
   is_blossom, is_brown, is_clay, is_gold, is_green, is_slate, is_thread, is_violet,
 }
+import ./browsing { announced, ledger_of, twin_of }
 import ./census
 import ./look/almonds
 import ./look/lens { knot }
@@ -55,26 +56,6 @@ test "the first screen has sky, blossom, almonds, grass, roots, ore and rock, ea
   ripest = almonds.stalks(world.limbs)
     .filter(stalk => crop[Int(stalk.number)].lump.phosphorus > almond.ripe * 3 / 4)
   expect ripest.count(stalk => is_violet(color_of(tab, stalk.at))) > ripest.size * 3 / 4
-}
-
-fn ledger_of(world: World) -> List<Text> {
-  now = census.take_of(world.market).read()
-  [now.in_soil, now.in_fungus, now.in_trees, now.tips_awake, now.threads].map(
-    figure => Int(figure).with_commas()
-  )
-}
-
-// The rules are all in whole numbers, so the CPU can work out the very world that a paused page
-// has.
-fn twin_of(tab: BrowserTab, least_ticks: Int) -> World {
-  var twin = World.new(1)
-  for _ in 0..least_ticks { twin.step() }
-  for _ in 0..30 {
-    if ledger_of(twin) == tab.texts(css(".ledger dd")) { return twin }
-    twin.step()
-  }
-
-  panic("the page's ledger matches none of the CPU's")
 }
 
 test "the GPU's world is the CPU's, and its threads, grains and worms are drawn where they are" {
@@ -211,11 +192,6 @@ test "the keys work, a new orchard can be planted, and the page outlives its GPU
   expect tab.is_visible("This page needs WebGPU.")
   wait(5s)
   expect tab.texts(css(".ledger dd")) == second_orchard
-}
-
-// What a screen reader is told without being asked.
-fn announced(tab: BrowserTab) -> List<Text> {
-  tab.texts(css("[aria-live], [role=status], [role=alert]")).filter(text => not text.is_blank())
 }
 
 const restart_notice =

@@ -1,6 +1,8 @@
 // What the page's tests share: opening the orchard, and looking at places in it.
 import shading { Vec2 }
 import test_tabs { BrowserTab, TestColor, css, open_blank_tab, wait }
+import ./census
+import ./world { World }
 
 // In a window of this size, a cell starts out as one pixel, and the ground is 190 pixels down.
 pub fn open_orchard(is_drawn: Bool = true) -> BrowserTab {
@@ -27,6 +29,31 @@ pub fn let_pass(tab: BrowserTab, time: Duration) {
   wait(time)
   tab.set_gpu_drawing(true)
   wait(100ms)
+}
+
+pub fn ledger_of(world: World) -> List<Text> {
+  now = census.take_of(world.market).read()
+  [now.in_soil, now.in_fungus, now.in_trees, now.tips_awake, now.threads].map(
+    figure => Int(figure).with_commas()
+  )
+}
+
+// The rules are all in whole numbers, so the CPU can work out the very world that a paused page
+// has.
+pub fn twin_of(tab: BrowserTab, least_ticks: Int) -> World {
+  var twin = World.new(1)
+  for _ in 0..least_ticks { twin.step() }
+  for _ in 0..30 {
+    if ledger_of(twin) == tab.texts(css(".ledger dd")) { return twin }
+    twin.step()
+  }
+
+  panic("the page's ledger matches none of the CPU's")
+}
+
+// What a screen reader is told without being asked.
+pub fn announced(tab: BrowserTab) -> List<Text> {
+  tab.texts(css("[aria-live], [role=status], [role=alert]")).filter(text => not text.is_blank())
 }
 
 pub fn color_at(tab: BrowserTab, x: F64, y: F64) -> TestColor {

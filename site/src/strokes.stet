@@ -1,7 +1,7 @@
 // The gardener's strokes, from when they're made until a frame passes them on to the world.
 import shading { Vec2 }
 
-pub type Tool = fertilizer | spade | hand
+pub type Tool = fertilizer | spade | hand | loupe
 
 // One straight move of a tool. It `is_over` if the tool was lifted at its end.
 pub data Stroke { tool: Tool, from: Vec2, to: Vec2, is_over: Bool = false }

@@ -1,5 +1,13 @@
 // How the signs and the cards put their figures into words.
 import ./books/account { Flow, Turnover }
+import ./rules/cell { tree_count }
+
+// They're named after kinds of almond.
+pub const tree_names: [Str; tree_count] = ["Carmel", "Marcona", "Sonora", "Mission"]
+
+pub fn counted(count: Int, noun: Str) -> Text {
+  "{count.with_commas()} {noun}{if count == 1 { "" } else { "s" }}"
+}
 
 fn rate(flow: Flow) -> Text {
   tenths = flow.rate()

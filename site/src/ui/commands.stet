@@ -1,16 +1,19 @@
 // Everything that a button or a key can do.
 import widgets/shortcuts
 import ./garden
+import ./inspector
 import ./stage
 
 pub table Command | label: Str              | keys: Str {
   fertilize       | "Fertilize"             | "f"
   cut             | "Cut"                   | "c"
   move            | "Move"                  | "m"
+  inspect         | "Inspect"               | "e"
   prices          | "Prices"                | "p"
   pause           | "Pause"                 | "s"
   hurry           | "Hurry"                 | "h"
   about           | "About"                 | "?"
+  close_card      | "Close the card"        | "escape"
   shade_first     | "Shade Carmel"          | "1"
   shade_second    | "Shade Marcona"         | "2"
   shade_third     | "Shade Sonora"          | "3"
@@ -36,10 +39,12 @@ pub fn run(command: Command) {
     :fertilize => garden.choose(:fertilizer)
     :cut => garden.choose(:spade)
     :move => garden.choose(:hand)
+    :inspect => garden.choose(:loupe)
     :prices => garden.toggle_prices()
     :pause => garden.toggle_pace(:paused)
     :hurry => garden.toggle_pace(:fast)
     :about => @shows_about = not @shows_about
+    :close_card => inspector.close()
     :shade_first => garden.toggle_shade(0)
     :shade_second => garden.toggle_shade(1)
     :shade_third => garden.toggle_shade(2)

@@ -4,13 +4,10 @@ import shading { vec2 }
 import ../census { Stall }
 import ../rules/cell { TreeId, tree_count }
 import ../wood
-import ../wording
+import ../wording { tree_names }
 import ./figures
 import ./garden
 import ./stage
-
-// They're named after kinds of almond.
-const names: [Str; tree_count] = ["Carmel", "Marcona", "Sonora", "Mission"]
 
 pub view Signs() {
   <div class="signs">
@@ -30,12 +27,12 @@ view Sign(tree: TreeId) {
     style.left="{@corner.0}px"
     style.top="{@corner.1}px"
     style.scale="{@size}"
-    aria-label="Shade {names[Int(tree)]}"
+    aria-label="Shade {tree_names[Int(tree)]}"
     aria-pressed={@is_shaded}
     on.click={garden.toggle_shade(tree)}
   >
     <strong>
-      <Icon name={if @is_shaded { icons.umbrella } else { icons.sun }}/>{names[Int(tree)]}
+      <Icon name={if @is_shaded { icons.umbrella } else { icons.sun }}/>{tree_names[Int(tree)]}
     </strong>
     <Price stalls={figures.history.map(census => census.stalls[Int(tree)])}/>
     if figures.recent_deals is some(recent) {

@@ -4,6 +4,7 @@ import extra/gestures { Motion }
 import ../viewport { Viewport }
 import ../wood
 import ./garden
+import ./inspector
 
 pub var screen: HTMLCanvasElement? = none
 pub var viewport = Viewport()
@@ -43,12 +44,14 @@ pub fn move_marker(across: F64, down: F64, with_tool: Bool = false) {
   garden.lift_tool()
 }
 
-// A drag that starts in the soil uses the tool. Any other moves the view, and so do two fingers.
+// A drag that starts in the soil fertilizes or cuts, with those tools. Any other moves the view,
+// and so do two fingers.
 fn press(event: PointerEvent) {
   @pointers.press(event)
   @marker = none
   is_in_soil = @viewport.point_under(event.x, event.y).y > 0
-  @is_working = is_in_soil and garden.tool != :hand and event.button == 0 and @pointers.count() == 1
+  is_gardening = garden.tool is :fertilizer | :spade
+  @is_working = is_in_soil and is_gardening and event.button == 0 and @pointers.count() == 1
   garden.lift_tool()
 }
 
@@ -62,7 +65,12 @@ fn drag(event: PointerEvent) {
 fn lift(event: PointerEvent) {
   at = @viewport.point_under(event.x, event.y)
   if @pointers.lift(event) and event.button == 0 {
-    if wood.tree_at(at) is some(tree) { garden.toggle_shade(tree) }
+    if garden.tool == :loupe {
+      inspector.tap(at)
+    } else if wood.tree_at(at) is some(tree) {
+      garden.toggle_shade(tree)
+    }
+
     if @is_working { garden.drag_tool(at, at) }
   }
 

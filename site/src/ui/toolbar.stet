@@ -9,6 +9,7 @@ pub view Toolbar() {
     <Button command={:fertilize} icon={icons.sparkles} is_on={garden.tool == :fertilizer}/>
     <Button command={:cut} icon={icons.shovel} is_on={garden.tool == :spade}/>
     <Button command={:move} icon={icons.hand} is_on={garden.tool == :hand}/>
+    <Button command={:inspect} icon={icons.search} is_on={garden.tool == :loupe}/>
     <hr/>
     <Button command={:prices} icon={icons.radio} is_on={garden.shows_prices}/>
     <Button command={:pause} icon={icons.pause} is_on={garden.pace == :paused}/>
@@ -40,12 +41,13 @@ pub view Caption() {
       </p>
     }
 
-    <p>"Tap a tree to shade it. " {advice(garden.tool)}</p>
+    <p>{advice(garden.tool)}</p>
   </div>
 }
 
 table advice(tool: Tool) -> Str {
-  :fertilizer => "Drag in the soil to fertilize it."
-  :spade      => "Drag across a cord to cut it."
-  :hand       => "Drag to look around, and scroll to zoom."
+  :fertilizer => "Tap a tree to shade it. Drag in the soil to fertilize it."
+  :spade      => "Tap a tree to shade it. Drag across a cord to cut it."
+  :hand       => "Tap a tree to shade it. Drag to look around, and scroll to zoom."
+  :loupe      => "Tap a tree, a root or a tip to inspect it. Drag to look around."
 }
