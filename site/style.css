@@ -98,6 +98,7 @@ canvas.with-loupe { cursor: pointer; }
 .inspection dl > div { display: flex; justify-content: space-between; gap: 0.6rem; }
 .inspection dt { color: #b5ab9b; font-size: inherit; white-space: nowrap; }
 .inspection dd { margin: 0; text-align: right; }
+.inspection p { margin: 0.3rem 0 0; color: inherit; }
 .inspection span { white-space: nowrap; }
 
 .about { width: 34rem; }

@@ -73,6 +73,7 @@ task play {
     ticks = seconds * ticks_per_second * garden.pace.speed
     (last_frame, time, ticks_due) = (now, time + seconds, ticks_due + ticks)
 
+    inspector.search(world, picture.grains)
     world.move_awnings(garden.shaded, F32(seconds))
     strokes = garden.strokes_due()
     for _ in 0..strokes { do_the_gardening(edit world, seconds / F64(strokes)) }
@@ -98,7 +99,7 @@ task play {
 
     if figures.history.last() is some(census) { picture.tend_blossom(census, F32(ticks)) }
     picture.draw(canvas, world, lens, F32(ticks))
-    inspector.refresh(world, now)
+    inspector.refresh(world, picture.grains, now)
   }
 }
 

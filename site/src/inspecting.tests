@@ -1,9 +1,12 @@
 // The Inspect tool and its cards, on the page.
 import test_tabs { BrowserTab, css, wait }
 import ./bookkeeping { statement_of }
+import ./books/account { Account }
 import ./browsing { announced, drag_through, ledger_of, open_orchard, replant, twin_of }
+import ./look/lens { knot }
 import ./rules/cell { TreeId }
 import ./rules/sale
+import ./wording
 import ./world { World }
 
 with test_tabs
@@ -107,4 +110,67 @@ test "a card refreshes twice a second and is announced once, until one of four t
   expect card(tab) == []
   tap(tab, 137, -90)
   expect card(tab) == books_of(World.new(1), "Carmel", 0)
+}
+
+fn tap_root(tab: BrowserTab, world: World, root: Account) {
+  tab.press("escape")
+  at = knot(world.market.cells.items(), u32(root.place))
+  tap(tab, F64(at.x), F64(at.y))
+}
+
+test "a root's card has its purse, its prices and a deal from before it was picked, if it had one" {
+  set_time_limit(80m)
+  tab = open_orchard(is_drawn: false)
+  wait(500ms)
+  tab.press("s")
+  wait(600ms)
+  twin = twin_of(tab, 10)
+  tab.press("e")
+  for has_dealt in [true, false] {
+    account = twin.books.accounts.items()
+        .last_where(one => one.tree == 1 and (one.last_deal is not none) == has_dealt)
+      else panic("Marcona has roots of both kinds")
+
+    tap_root(tab, twin, account)
+    purse = twin.market.cells.items()[account.place].purse
+    expect card(tab) == [
+      "A root of Marcona",
+      "Sugar {Int(purse.sugar).with_commas()} grains",
+      "Phosphorus {Int(purse.phosphorus).with_noun("grain", "grains")}",
+      "Bids {purse.bid()} sugar for a grain",
+      "Asks {purse.ask()} sugar for a grain",
+      account.last_deal.map(deal => wording.story(deal, twin.market.tick - 1)) else "No deal yet",
+    ]
+  }
+}
+
+test "with only a keyboard, a gardener on a phone can pick a tree, a root and a tip" {
+  set_time_limit(80m)
+  tab = open_orchard(is_drawn: false)
+  tab.press("s")
+  tab.resize(390, 800)
+  tab.press("e")
+  wait(200ms)
+
+  // The marker starts at the middle, which is among Marcona's roots, and moves 16 pixels a step.
+  for (key, steps, title) in [
+    ("i", 13, "Marcona's books"), ("k", 12, "A root of Marcona"), ("k", 9, "A fungal tip"),
+  ] {
+    for _ in 0..steps { tab.press(key) }
+    tab.press("o")
+    wait(300ms)
+    expect card(tab).first() == title
+    tab.press("escape")
+    expect card(tab) == []
+  }
+
+  // With Shift, the marker picks where it lands.
+  tab.press("shift+k")
+  wait(300ms)
+  expect card(tab).first() == "A fungal tip"
+
+  // The soil ends 568 pixels down, and this is 592.
+  for key in ["k", "k", "k", "o"] { tab.press(key) }
+  wait(300ms)
+  expect card(tab) == []
 }

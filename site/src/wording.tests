@@ -19,3 +19,15 @@ test "a sign gives the rate of its tree's purchases alone, unless it sold more t
     == "pays 17.4 a grain"
   expect going_rate(Turnover { bought, sold: Flow { grains: 12, sugar: 18 } }) == "gets 1.5 a grain"
 }
+
+test "a deal's story says who sold, and gives each side its own limit" {
+  deal = Deal { seller: :tip, flow: Flow { grains: 4, sugar: 172 }, ask: 3, bid: 92, tick: 10 }
+  expect story(deal, 85)
+    == "Last deal, 2.5 seconds ago: the tip sold 4 grains for 172 sugar, at 43.0 a grain. "
+      + "The tip asked 3 and the root bid 92."
+
+  sale = Deal { seller: :root, flow: Flow { grains: 1, sugar: 2 }, ask: 1, bid: 4, tick: 10 }
+  expect story(sale, 10)
+    == "Last deal, 0.0 seconds ago: the root sold 1 grain for 2 sugar, at 2.0 a grain. "
+      + "The root asked 1 and the tip bid 4."
+}

@@ -3,6 +3,11 @@ import ./rules/cell { Cell, News }
 import ./rules/lattice
 import ./rules/round
 
+// A world with no tips and no almonds.
+pub fn bare(soil: [Cell]) -> World {
+  World { market: Market.new(soil, [], []), books: Books.new(soil, []), limbs: [] }
+}
+
 fn bids_of(world: World, tree: TreeId) -> Int {
   world.market.cells.items().sum(here => if here.tree == tree { Int(here.purse.bid()) } else { 0 })
 }
@@ -66,7 +71,7 @@ test "a cut follows the spade and goes nowhere else, wherever the stroke starts 
 ) {
   set_time_limit(5m)
   soil = List.filled(lattice.width * planting.depth, Cell {})
-  var world = World { market: Market.new(soil, [], []), books: Books.new(soil, []), limbs: [] }
+  var world = bare(soil)
   (from, to) = (in_or_around_the_soil(start), in_or_around_the_soil(end))
   world.cut(from, to)
 

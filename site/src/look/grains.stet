@@ -9,6 +9,9 @@ import ./threads
 
 pub data Grain { at: Vec2, radius: F32, color: Rgb }
 
+// A spore's grain isn't drawn.
+pub fn Grain.is_awake(self) -> Bool { @radius > 0 }
+
 pub fn new_grains(tip_count: Size) -> gpu.Buffer<Grain> {
   gpu.Buffer.filled(tip_count, Grain { at: Vec2.zero(), radius: 0, color: shading.black })
 }

@@ -28,7 +28,7 @@ pub type Picture {
   stalks: gpu.Buffer<Stalk>,
   rings: gpu.Buffer<Ring>,
   strands: gpu.Buffer<Strand>,
-  grains: gpu.Buffer<Grain>,
+  pub readonly grains: gpu.Buffer<Grain>,
   bloom: Bloom = [1; tree_count],
 }
 

@@ -26,6 +26,7 @@ pub table Command | label: Str              | keys: Str {
   work_left       | "Drag the tool left"    | "shift+j"
   work_down       | "Drag the tool down"    | "shift+k"
   work_right      | "Drag the tool right"   | "shift+l"
+  pick            | "Inspect at the marker" | "o"
 }
 
 pub var shows_about = false
@@ -57,5 +58,6 @@ pub fn run(command: Command) {
     :work_left => stage.move_marker(-1, 0, with_tool: true)
     :work_down => stage.move_marker(0, 1, with_tool: true)
     :work_right => stage.move_marker(1, 0, with_tool: true)
+    :pick => stage.inspect_at_marker()
   }
 }

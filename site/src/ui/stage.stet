@@ -1,6 +1,7 @@
 // The canvas, and what the pointer does on it.
 import browser
 import extra/gestures { Motion }
+import ../picking { Tap }
 import ../viewport { Viewport }
 import ../wood
 import ./garden
@@ -30,18 +31,34 @@ pub fn move_by_key(event: KeyEvent) {
   if gestures.key(press, width, height) is some(motion) { move_view(motion) }
 }
 
+fn marker_or_middle() -> (F64, F64) {
+  (width, height) = @viewport.size()
+  @marker else (width / 2.0, height / 2.0)
+}
+
 // Moves the marker by a step, which is a whole stroke if it goes `with_tool`.
 pub fn move_marker(across: F64, down: F64, with_tool: Bool = false) {
   (width, height) = @viewport.size()
-  (x, y) = @marker else (width / 2.0, height / 2.0)
+  (x, y) = marker_or_middle()
   to_x = max(min(x + across * marker_step, width), 0.0)
   to_y = max(min(y + down * marker_step, height), 0.0)
   @marker = (to_x, to_y)
   if not with_tool { return }
+  if garden.tool == :loupe { return inspect(to_x, to_y) }
 
   garden.lift_tool()
   garden.drag_tool(@viewport.point_under(x, y), @viewport.point_under(to_x, to_y))
   garden.lift_tool()
+}
+
+pub fn inspect_at_marker() {
+  (x, y) = marker_or_middle()
+  @marker = (x, y)
+  inspect(x, y)
+}
+
+fn inspect(x: F64, y: F64) {
+  inspector.inspect(Tap(@viewport.point_under(x, y), @viewport.scale()))
 }
 
 // A drag that starts in the soil fertilizes or cuts, with those tools. Any other moves the view,
@@ -66,7 +83,7 @@ fn lift(event: PointerEvent) {
   at = @viewport.point_under(event.x, event.y)
   if @pointers.lift(event) and event.button == 0 {
     if garden.tool == :loupe {
-      inspector.tap(at)
+      inspect(event.x, event.y)
     } else if wood.tree_at(at) is some(tree) {
       garden.toggle_shade(tree)
     }
