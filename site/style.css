@@ -23,7 +23,7 @@ canvas { position: fixed; inset: 0; width: 100%; height: 100%; touch-action: non
   gap: 0;
   grid-template-columns: 100%;
   justify-items: start;
-  width: 7.6rem;
+  width: 7.3rem;
   height: auto;
   padding: 0.2rem 0.55rem 0.25rem;
   translate: 0 -100%;

@@ -89,6 +89,7 @@ task play {
 
     graphics.resize_to_display(canvas, most_pixels: 3_000_000)
     stage.fit(canvas)
+    stage.keep_up_with_the_tip()
     camera = stage.viewport.camera()
     lens = Lens {
       camera,
@@ -98,7 +99,7 @@ task play {
     }
 
     if figures.history.last() is some(census) { picture.tend_blossom(census, F32(ticks)) }
-    picture.draw(canvas, world, lens, F32(ticks))
+    picture.draw(canvas, world, lens, F32(ticks), inspector.pick?.ring(stage.viewport))
     inspector.refresh(world, picture.grains, now)
   }
 }

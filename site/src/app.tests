@@ -7,7 +7,7 @@ import ./browsing {
 import ./browsing {
   is_blossom, is_brown, is_clay, is_gold, is_green, is_slate, is_thread, is_violet,
 }
-import ./browsing { announced, ledger_of, twin_of }
+import ./browsing { announced, ledger_of, twin_of, view_of }
 import ./census
 import ./look/almonds
 import ./look/lens { knot }
@@ -309,15 +309,6 @@ test "on a phone, the panels fit and don't overlap" {
 
 test "a browser with no GPU is told why there's nothing to see" {
   expect open_tab("/").is_visible("This page needs WebGPU.")
-}
-
-// How many pixels wide a cell is, and which point is at the middle of a window of this size. A
-// sign's bottom left corner is 12 cells east of its trunk and 6 above the ground.
-fn view_of(tab: BrowserTab, width: F64, height: F64) -> (F64, Vec2) {
-  (marcona, sonora) = (tab.bounding_box("Shade Marcona"), tab.bounding_box("Shade Sonora"))
-  scale = (sonora.x - marcona.x) / 250
-  (across, down) = (width / 2 - sonora.x, height / 2 - sonora.y - sonora.height)
-  (scale, vec2(F32(649 + across / scale), F32(-6 + down / scale)))
 }
 
 fn resize(tab: BrowserTab, width: Int, height: Int) {

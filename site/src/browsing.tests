@@ -1,5 +1,5 @@
 // What the page's tests share: opening the orchard, and looking at places in it.
-import shading { Vec2 }
+import shading { Vec2, vec2 }
 import test_tabs { BrowserTab, TestColor, css, open_blank_tab, wait }
 import ./census
 import ./world { World }
@@ -43,7 +43,11 @@ pub fn ledger_of(world: World) -> List<Text> {
 pub fn twin_of(tab: BrowserTab, least_ticks: Int) -> World {
   var twin = World.new(1)
   for _ in 0..least_ticks { twin.step() }
-  for _ in 0..30 {
+  caught_up(twin, tab, 30)
+}
+
+pub fn caught_up(take twin: World, tab: BrowserTab, most_ticks: Int) -> World {
+  for _ in 0..most_ticks {
     if ledger_of(twin) == tab.texts(css(".ledger dd")) { return twin }
     twin.step()
   }
@@ -87,6 +91,23 @@ pub fn drag_through(tab: BrowserTab, points: [(F64, F64)]) {
 
   tab.pointer_up()
 }
+
+// How many pixels wide a cell is, and which point is at the middle of a window of this size. A
+// sign's bottom left corner is 12 cells east of its trunk and 6 above the ground.
+pub fn view_of(tab: BrowserTab, width: F64, height: F64) -> (F64, Vec2) {
+  (marcona, sonora) = (tab.bounding_box("Shade Marcona"), tab.bounding_box("Shade Sonora"))
+  scale = (sonora.x - marcona.x) / 250
+  (across, down) = (width / 2 - sonora.x, height / 2 - sonora.y - sonora.height)
+  (scale, vec2(F32(649 + across / scale), F32(-6 + down / scale)))
+}
+
+pub fn tap(tab: BrowserTab, x: F64, y: F64) {
+  drag_through(tab, [(x, y)])
+  wait(300ms)
+}
+
+// The card's title and then its lines, or nothing if it's closed.
+pub fn card(tab: BrowserTab) -> List<Text> { tab.texts(css(".inspection :is(h2, dl > div, p)")) }
 
 pub fn brightness(color: TestColor) -> Int { Int(color.r) + color.g + color.b }
 

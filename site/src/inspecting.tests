@@ -2,7 +2,7 @@
 import test_tabs { BrowserTab, css, wait }
 import ./bookkeeping { statement_of }
 import ./books/account { Account }
-import ./browsing { announced, drag_through, ledger_of, open_orchard, replant, twin_of }
+import ./browsing { announced, card, drag_through, ledger_of, open_orchard, replant, tap, twin_of }
 import ./look/lens { knot }
 import ./rules/cell { TreeId }
 import ./rules/sale
@@ -10,14 +10,6 @@ import ./wording
 import ./world { World }
 
 with test_tabs
-
-fn tap(tab: BrowserTab, x: F64, y: F64) {
-  drag_through(tab, [(x, y)])
-  wait(300ms)
-}
-
-// The card's title and then its lines, or nothing if it's closed.
-fn card(tab: BrowserTab) -> List<Text> { tab.texts(css(".inspection :is(h2, dl > div, p)")) }
 
 fn books_of(world: World, name: Str, tree: TreeId) -> List<Text> {
   books = statement_of(world, tree)

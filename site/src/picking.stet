@@ -1,10 +1,13 @@
 // What a tap with the Inspect tool picks.
 import gpu
-import shading { Vec2 }
+import shading { Vec2, vec2 }
 import ./look/grains { Grain }
+import ./look/highlight { Highlight }
 import ./look/lens { knot }
 import ./planting
 import ./rules/cell { TreeId }
+import ./viewport { Viewport }
+import ./wood
 import ./world { World }
 
 const reach_in_pixels = 16.0
@@ -14,6 +17,27 @@ pub type Subject = tree(TreeId) | root(u32) | tip(u32)
 
 // `at` is where a tree was tapped, where a root is drawn, or where a tip was last seen awake.
 pub data Pick { subject: Subject, at: Vec2 }
+
+const crown_radius: F32 = 92
+const ring_in_pixels = 17.0
+const stroke_in_pixels = 2.5
+
+// A tree's ring goes round all of it. From too close for that, it goes round the spot that was
+// tapped.
+pub fn Pick.ring(self, viewport: Viewport) -> Highlight {
+  (scale, (_, window_height)) = (viewport.scale(), viewport.size())
+  (radius, stroke) = (F32(max(ring_in_pixels / scale, 1.0)), F32(stroke_in_pixels / scale))
+  ring = Highlight { at: @at, radius, stroke, grain: none }
+  match @subject {
+    :tree(tree) if F64(crown_radius) * 2 * scale <= window_height / 2 => Highlight {
+      ..ring,
+      at: wood.foot_of(tree) + vec2(0, 8 - crown_radius),
+      radius: crown_radius,
+    }
+    :tip(number) => Highlight { ..ring, grain: number }
+    else => ring
+  }
+}
 
 // A tap that reaches this many cells.
 pub data Tap { at: Vec2, reach: F32 }

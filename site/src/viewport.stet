@@ -64,6 +64,12 @@ pub fn Viewport.follow(edit self, motion: Motion) {
   }
 }
 
+// Brings a point as near to the middle of the window as the limits allow.
+pub fn Viewport.center_on(edit self, at: Vec2) {
+  (x, y) = @window_point(at)
+  @follow(Motion { x: @width / 2.0, y: @height / 2.0, dx: @width / 2.0 - x, dy: @height / 2.0 - y })
+}
+
 fn Viewport.keep_in_bounds(edit self) {
   scale = @placement.scale
   @placement.x = min(max(@placement.x, @width - lattice.width * scale), 0.0)

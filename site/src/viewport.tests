@@ -82,3 +82,17 @@ test "a drag that goes nowhere isn't a move" {
   viewport.resize(380, 760)
   expect viewport.camera() == sized(380, 760).camera()
 }
+
+test "centering keeps the zoom, and brings a point as near to the middle as the limits allow" (
+  zoom: u8,
+  point: (u16, u8),
+) {
+  var viewport = sized(800, 500)
+  viewport.follow(Motion { x: 300, y: 400, scale: 1 + F64(zoom) / 4 })
+  (scale, at) = (viewport.scale(), vec2(F32(point.0 % 1024), F32(point.1)))
+  viewport.center_on(at)
+  (x, y) = middle_of(viewport)
+  expect viewport.scale() == scale
+  expect (x - nearest_middle(F64(at.x), 800 / scale, 0, 1024)).abs() < 0.001
+  expect (y - nearest_middle(F64(at.y), 500 / scale, sky_top, rock_bottom)).abs() < 0.001
+}

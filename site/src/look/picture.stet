@@ -12,6 +12,7 @@ import ./contacts
 import ./foliage { Bloom, Sprig }
 import ./glow
 import ./grains { Grain }
+import ./highlight { Highlight }
 import ./lens { Lens }
 import ./limbs
 import ./pellets
@@ -52,7 +53,14 @@ pub fn Picture.tend_blossom(edit self, census: Census, ticks: F32) {
 }
 
 // `ticks` have passed since the last frame.
-pub fn Picture.draw(edit self, canvas: HTMLCanvasElement, world: World, lens: Lens, ticks: F32) {
+pub fn Picture.draw(
+  edit self,
+  canvas: HTMLCanvasElement,
+  world: World,
+  lens: Lens,
+  ticks: F32,
+  picked: Highlight?,
+) {
   strand_count = threads.gather(edit @strands, world.market.cells, lens)
   grains.follow(edit @grains, world.market.tips, world.market.cells, ticks)
 
@@ -77,6 +85,9 @@ pub fn Picture.draw(edit self, canvas: HTMLCanvasElement, world: World, lens: Le
       light = pixel.sample(scene, pixel.uv).rgb() + pixel.sample(halo, pixel.uv).rgb() * 0.42
       light.map(amount => 1 - exp(-amount))
     })
+
+    pass.camera = lens.camera
+    if picked is some(ring) { highlight.draw(edit pass, ring, @grains, lens) }
   })
 }
 

@@ -1,6 +1,7 @@
 // The canvas, and what the pointer does on it.
 import browser
 import extra/gestures { Motion }
+import ../following { Following }
 import ../picking { Tap }
 import ../viewport { Viewport }
 import ../wood
@@ -11,6 +12,7 @@ pub var screen: HTMLCanvasElement? = none
 pub var viewport = Viewport()
 var pointers = gestures.Pointers.new()
 var is_working = false
+var following = Following(false)
 
 // The keyboard's pointer, in the window's pixels. It shows once one of its keys has been pressed.
 var marker: (F64, F64)? = none
@@ -20,7 +22,15 @@ pub fn fit(canvas: HTMLCanvasElement) {
   @viewport.resize(F64(canvas.client_width), F64(canvas.client_height))
 }
 
-fn move_view(motion: Motion) { @viewport.follow(motion) }
+fn move_view(motion: Motion) {
+  @following.notice(motion)
+  @viewport.follow(motion)
+}
+
+pub fn keep_up_with_the_tip() {
+  pick = inspector.pick else return
+  if @following.is_on and pick.subject is :tip(_) { @viewport.center_on(pick.at) }
+}
 
 // The arrows pan, and + and - zoom.
 pub fn move_by_key(event: KeyEvent) {
@@ -58,6 +68,7 @@ pub fn inspect_at_marker() {
 }
 
 fn inspect(x: F64, y: F64) {
+  @following = Following(true)
   inspector.inspect(Tap(@viewport.point_under(x, y), @viewport.scale()))
 }
 
@@ -65,6 +76,7 @@ fn inspect(x: F64, y: F64) {
 // and so do two fingers.
 fn press(event: PointerEvent) {
   @pointers.press(event)
+  @following.start_gesture()
   @marker = none
   is_in_soil = @viewport.point_under(event.x, event.y).y > 0
   is_gardening = garden.tool is :fertilizer | :spade
