@@ -91,7 +91,16 @@ canvas.with-loupe { cursor: pointer; }
 }
 .caption p { margin: 0; }
 
-.inspection { position: fixed; top: 0.75rem; right: 0.75rem; width: 20rem; padding: 0.3rem 0.8rem 0.55rem; font-size: 0.75rem; }
+.inspection {
+  position: fixed;
+  width: min(20rem, 100vw - 16px);
+  max-height: calc(100dvh - 16px);
+  overflow-y: auto;
+  padding: 0.3rem 0.8rem 0.55rem;
+  background: rgb(14 11 18 / 0.92);
+  font-size: 0.75rem;
+}
+.inspection.unplaced { visibility: hidden; }
 .inspection header { display: flex; align-items: center; justify-content: space-between; margin-right: -0.5rem; }
 .inspection h2 { margin: 0; font: 400 1rem/1.3 var(--font-heading); }
 .inspection dl { display: block; margin: 0; font-variant-numeric: tabular-nums; }

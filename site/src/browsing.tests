@@ -121,6 +121,7 @@ pub fn is_blossom(color: TestColor) -> Bool {
   color.r > 150 and color.r > Int(color.g) + 5 and color.b > 140
 }
 
+pub fn is_cyan(color: TestColor) -> Bool { color.r < 130 and color.g > 220 and color.b > 220 }
 pub fn is_green(color: TestColor) -> Bool { color.g > color.r and color.g > Int(color.b) + 25 }
 pub fn is_brown(color: TestColor) -> Bool { color.r > 70 and color.r > Int(color.b) + 25 }
 pub fn is_clay(color: TestColor) -> Bool { color.r > 80 and color.r > Int(color.g) + 25 }

@@ -1,8 +1,10 @@
 // The Inspect tool and its cards, on the page.
-import test_tabs { BrowserTab, css, wait }
+import test_tabs { BoundingBox, BrowserTab, css, wait }
 import ./bookkeeping { statement_of }
 import ./books/account { Account }
-import ./browsing { announced, card, drag_through, ledger_of, open_orchard, replant, tap, twin_of }
+import ./browsing {
+  announced, card, drag_through, is_cyan, ledger_of, let_pass, open_orchard, replant, tap, twin_of,
+}
 import ./look/lens { knot }
 import ./rules/cell { TreeId }
 import ./rules/sale
@@ -136,6 +138,35 @@ test "a root's card has its purse, its prices and a deal from before it was pick
   }
 }
 
+// The card is whole, and covers no panel and none of the ring, which has to be in the picture.
+fn expect_a_clear_card(tab: BrowserTab, width: F64, height: F64) {
+  let_pass(tab, 0s)
+  tab.set_gpu_drawing(false)
+  place = tab.bounding_box(css(".inspection"))
+  expect place.x >= 0 and place.x + place.width <= width
+  expect place.y >= 0 and place.y + place.height <= height
+  expect not tab.overflows_horizontally(css(".inspection"))
+  expect tab.bounding_boxes(css(".inspection :is(dd, p)"))
+    .all(line => line.y + line.height < place.y + place.height)
+  expect not tab.bounding_boxes(css(".ledger, .toolbar, .caption, .sign"))
+    .any(panel => panel.overlaps(place))
+
+  // Each ring here is cut through the middle by the window's middle column.
+  var edges = List<F64>()
+  for y in 0..height.to_int_clamped(0, 800) {
+    if is_cyan(tab.color_at(css("canvas"), width / 2, F64(y))) { edges.push(F64(y)) }
+  }
+
+  [top, .., bottom] = edges else panic("there's no ring")
+  expect bottom - top > 25
+  expect not place.overlaps(BoundingBox {
+    x: width / 2 - (bottom - top) / 2,
+    y: top,
+    width: bottom - top,
+    height: bottom - top,
+  })
+}
+
 test "with only a keyboard, a gardener on a phone can pick a tree, a root and a tip" {
   set_time_limit(80m)
   tab = open_orchard(is_drawn: false)
@@ -152,6 +183,7 @@ test "with only a keyboard, a gardener on a phone can pick a tree, a root and a 
     tab.press("o")
     wait(300ms)
     expect card(tab).first() == title
+    expect_a_clear_card(tab, 390, 800)
     tab.press("escape")
     expect card(tab) == []
   }
@@ -160,6 +192,16 @@ test "with only a keyboard, a gardener on a phone can pick a tree, a root and a 
   tab.press("shift+k")
   wait(300ms)
   expect card(tab).first() == "A fungal tip"
+
+  // The card stays open through other windows, and finds room in each.
+  for (width, height) in [(800, 390), (360, 640), (390, 800)] {
+    tab.resize(width, height)
+    wait(300ms)
+    expect card(tab).first() == "A fungal tip"
+    place = tab.bounding_box(css(".inspection"))
+    expect place.x + place.width <= F64(width) and place.y + place.height <= F64(height)
+    expect not tab.bounding_boxes(css(".ledger, .toolbar")).any(panel => panel.overlaps(place))
+  }
 
   // The soil ends 568 pixels down, and this is 592.
   for key in ["k", "k", "k", "o"] { tab.press(key) }

@@ -1,8 +1,9 @@
 // The ring and the view go with a tip, on the page.
 import shading { Vec2, vec2 }
-import test_tabs { BrowserTab, TestColor, becomes_true, css, wait }
+import test_tabs { BrowserTab, becomes_true, css, wait }
 import ./browsing {
-  card, caught_up, count_along, drag_through, let_pass, open_orchard, replant, tap, view_of,
+  card, caught_up, count_along, drag_through, is_cyan, let_pass, open_orchard, replant, tap,
+  view_of,
 }
 import ./picking { Tap, grains_in }
 import ./rules/tip { Tip }
@@ -18,8 +19,6 @@ fn on_screen(tab: BrowserTab, at: Vec2) -> Vec2 {
   (scale, middle) = view_of(tab, 1024, 600)
   ((at - middle) * F32(scale) + vec2(512, 110)).map(shading.floor)
 }
-
-fn is_cyan(color: TestColor) -> Bool { color.r < 130 and color.g > 220 and color.b > 220 }
 
 // Whether the ring passes on each side of a point on the screen, about `radius` pixels away.
 fn is_ringed(tab: BrowserTab, at: Vec2, radius: Int) -> Bool {
