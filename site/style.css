@@ -61,6 +61,7 @@ canvas.with-loupe { cursor: pointer; }
 
 .gold { color: #ffc65c; }
 .violet { color: #bf9bff; }
+.green { color: #4fd1b5; }
 .blue { color: #7fa6ff; }
 .red { color: #ff7b72; }
 
@@ -83,7 +84,7 @@ canvas.with-loupe { cursor: pointer; }
 
 .caption {
   position: fixed;
-  inset: auto 30rem 0.9rem 25rem;
+  inset: auto 29rem 0.9rem 25rem;
   text-align: center;
   color: #d9cfbf;
   text-shadow: 0 0 4px black, 0 0 8px black;
@@ -114,7 +115,7 @@ canvas.with-loupe { cursor: pointer; }
 .about h2 { font: 400 1.4rem var(--font-heading); }
 .about p { color: inherit; }
 
-@media (max-width: 1180px) {
+@media (max-width: 1230px) {
   .caption { inset: auto 0.75rem 5rem 25rem; text-align: right; }
 }
 

@@ -219,6 +219,19 @@ test "an orchard that a lost GPU has restarted says so for ten seconds, and no o
   expect announced(tab) == [] and not tab.is_visible(restart_notice)
 }
 
+test "Prices explains each of its four colors, and About suggests something to inspect" {
+  set_time_limit(80m)
+  tab = open_orchard(is_drawn: false)
+  for key in ["s", "p", "e"] { tab.press(key) }
+  expect tab.texts(css(".caption p")) == [
+    "Gold threads know of a good price, green of a middling one, blue of a poor one, and red of none.",
+    "Tap a tree, a root or a tip to inspect it. Drag to look around.",
+  ]
+
+  tab.click("About")
+  expect tab.has_text(css(".about ul"), "Inspect a violet tip")
+}
+
 test "+ zooms in once About, which says so, has been closed" {
   set_time_limit(80m)
   tab = open_orchard(is_drawn: false)

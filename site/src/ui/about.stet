@@ -25,6 +25,9 @@ pub view About() {
     <ul>
       <li>"Shade a tree. It stops bidding and sells off its crop, and the violet turns around."</li>
       <li>"Fertilize among a tree's lowest roots, and watch the news bring a crowd."</li>
+      <li>
+        "Inspect a violet tip on a cord, and follow it to market. Then inspect the root that paid."
+      </li>
       <li>"Turn on Prices, and cut a ring around a busy pocket."</li>
       <li>"Scroll, pinch or press + to get close enough to follow one grain."</li>
     </ul>

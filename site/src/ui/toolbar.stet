@@ -29,6 +29,7 @@ pub view Caption() {
     if garden.shows_prices {
       <p>
         <b class="gold">"Gold"</b> " threads know of a good price, "
+        <b class="green">"green"</b> " of a middling one, "
         <b class="blue">"blue"</b> " of a poor one, and "
         <b class="red">"red"</b> " of none."
       </p>
