@@ -94,7 +94,7 @@ canvas.with-loupe { cursor: pointer; }
 
 .inspection {
   position: fixed;
-  width: min(20rem, 100vw - 16px);
+  width: 20rem;
   max-height: calc(100dvh - 16px);
   overflow-y: auto;
   padding: 0.3rem 0.8rem 0.55rem;
@@ -130,4 +130,13 @@ canvas.with-loupe { cursor: pointer; }
 /* A small window has no room for the details. */
 @media (max-width: 860px) and (max-height: 700px) {
   .ledger dl, .sign .chart { display: none; }
+}
+
+@media (max-width: 440px) {
+  .inspection { width: calc(100vw - 16px); }
+}
+
+/* On a phone that's on its side, the card has to fit beside the ledger and the ring. */
+@media (max-width: 860px) and (max-height: 440px) {
+  .inspection { width: 16rem; }
 }

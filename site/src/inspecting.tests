@@ -194,13 +194,11 @@ test "with only a keyboard, a gardener on a phone can pick a tree, a root and a 
   expect card(tab).first() == "A fungal tip"
 
   // The card stays open through other windows, and finds room in each.
-  for (width, height) in [(800, 390), (360, 640), (390, 800)] {
+  for (width, height) in [(667, 375), (360, 640), (390, 800)] {
     tab.resize(width, height)
     wait(300ms)
     expect card(tab).first() == "A fungal tip"
-    place = tab.bounding_box(css(".inspection"))
-    expect place.x + place.width <= F64(width) and place.y + place.height <= F64(height)
-    expect not tab.bounding_boxes(css(".ledger, .toolbar")).any(panel => panel.overlaps(place))
+    expect_a_clear_card(tab, F64(width), F64(height))
   }
 
   // The soil ends 568 pixels down, and this is 592.
