@@ -3,6 +3,7 @@
 import gpu
 import ./cell { Cell, TreeId, buried, tree_count, trunk_column }
 import ./dice { Dice }
+import ./holding
 import ./lattice
 import ./lump { Lump, only_soil_gains }
 import ./sunlight { Light, gloom }
@@ -76,6 +77,7 @@ pub fn tend(edit almonds: [Almond], edit cells: [Cell], roots: [u32], light: Lig
   claim in_almonds(almonds) + buried(cells) == in_almonds(old almonds) + buried(old cells)
   claim were_tended(cells, old cells, light)
   claim follow_their_trees(almonds, old almonds, light)
+  claim holding.keeps_to_its_tree(almonds, cells, old almonds, old cells)
   claim growth(almonds, old almonds) <= cell.sugar(old cells) - cell.sugar(cells)
   claim every k, was in old cells {
     cells[k] == was or was.is_root() or is_by_a_grave(k, old almonds)
@@ -104,6 +106,7 @@ inline fn tend_in_order(
   claim in_almonds(almonds) + buried(cells) == in_almonds(old almonds) + buried(old cells)
   claim were_tended(cells, old cells, light)
   claim follow_their_trees(almonds, old almonds, light)
+  claim holding.keeps_to_its_tree(almonds, cells, old almonds, old cells)
   claim growth(almonds, old almonds) <= cell.sugar(old cells) - cell.sugar(cells)
   claim every k, was in old cells {
     cells[k] == was or was.is_root() or is_by_a_grave(k, old almonds)
@@ -114,6 +117,8 @@ inline fn tend_in_order(
     invariant in_almonds(almonds) + buried(cells) == in_almonds(old almonds) + buried(old cells)
     invariant growth(almonds, old almonds) <= cell.sugar(old cells) - cell.sugar(cells)
     invariant follow_their_trees(almonds, old almonds, light)
+    invariant holding.keeps_to_its_tree(almonds, cells, old almonds, old cells)
+    invariant every k, was in old almonds { almonds[k].has_fallen == was.has_fallen }
 
     place = Int(cell.any_root(roots, edit dice))
     tree = cells.get(place)?.tree else continue
@@ -133,16 +138,22 @@ inline fn tend_in_order(
     }
 
     proof one_has_grown(number, almonds, before, old almonds)
+    proof holding.one_almond_changes(number, almonds, before, old almonds)
   }
 
   rows = u32.wrap(cells.size / lattice.width)
   for number in 0..almonds.size {
     invariant growth(almonds, old almonds) <= cell.sugar(old cells) - cell.sugar(cells)
     invariant follow_their_trees(almonds, old almonds, light)
+    invariant holding.keeps_to_its_tree(almonds, cells, old almonds, old cells)
+    invariant every k, was in old almonds { k < number or almonds[k].has_fallen == was.has_fallen }
 
     spec before = almonds
+    spec soil = cells
     almonds[number].age(edit cells, tree_of(number), rows, edit dice)
+    proof holding.roots_are_untouched(cells, soil)
     proof one_has_grown(number, almonds, before, old almonds)
+    proof holding.one_almond_changes(number, almonds, before, old almonds)
   }
 }
 

@@ -8,6 +8,7 @@ import ./dealing
 import ./fertilizer { in_pellets, pellet_grains }
 import ./growing
 import ./hearsay
+import ./holding
 import ./ledger { energy, phosphorus, sunshine }
 import ./lump { Lump }
 import ./round { Round }
@@ -169,6 +170,12 @@ pub fn Market.step(edit self, light: Light) {
   // The crop is tended, and then the tips have a fair round.
   claim almond.were_tended(@last_round().cells, before, light)
   claim almond.follow_their_trees(@almonds.items(), (old self).almonds.items(), light)
+  claim holding.keeps_to_its_tree(
+    @almonds.items(),
+    @last_round().cells,
+    (old self).almonds.items(),
+    before,
+  )
   claim (old self).seeps_nearby(@last_round().cells)
   claim @last_round().tips == tips_before
   claim audit.is_fair(@last_round(), @tips.items(), @cells.items(), light)
@@ -192,6 +199,12 @@ pub fn Market.step(edit self, light: Light) {
 fn Market.move_lumps(edit self, light: Light) {
   claim almond.were_tended(@cells.items(), (old self).cells.items(), light)
   claim almond.follow_their_trees(@almonds.items(), (old self).almonds.items(), light)
+  claim holding.keeps_to_its_tree(
+    @almonds.items(),
+    @cells.items(),
+    (old self).almonds.items(),
+    (old self).cells.items(),
+  )
   claim (old self).seeps_nearby(@cells.items())
   claim @energy() + @crop_cost(old self) <= old @energy()
 
@@ -199,7 +212,9 @@ fn Market.move_lumps(edit self, light: Light) {
     @almonds.edit_items(
       (edit almonds) => almond.tend(edit almonds, edit cells, @roots.items(), light, @tick)
     )
+    spec tended = cells
     @pellets.edit_items((edit pellets) => fertilizer.dissolve(edit pellets, edit cells, @tick))
+    proof holding.roots_are_untouched(cells, tended)
   })
 
   proof ledger.only_sugar_is_burned(@cells.items(), (old self).cells.items())
