@@ -25,12 +25,21 @@ pub type World {
   pub readonly shade: [F32; tree_count] = [0; tree_count],
   pub readonly added: Int = 0,
 }
+  // Each tree's books balance to the grain, as they do on the first day.
+  claim every method {
+    if (old @books).balance_in(old @market) and old @market.tick < books.most_ticks {
+      @books.balance_in(@market)
+    }
+  }
+
   // Only sprinkling adds phosphorus.
   claim every method except [sprinkle] {
     @market.phosphorus() == old @market.phosphorus() and @added == old @added
   }
 
 pub fn World.new(seed: Int) -> World {
+  claim result.books.balance_in(result.market)
+
   var rng = random.new(seed), roots = List<Limb>(), crowns = List<Limb>()
   for tree in 0..tree_count {
     roots.append(wood.roots(TreeId(tree), edit rng))
@@ -79,13 +88,16 @@ pub fn World.sprinkle(edit self, from: Vec2, to: Vec2, pellets: Int) {
     scatter = direction(shading.random(seed) * 99) * (shading.random(-seed) * 7)
     bed = planting.cell_under(from.mix(to, F32(k + 1) / F32(pellets)) + scatter) else continue
     if @added >= sack { return }
+    spec before = @market
     @market.sprinkle(bed)
+    proof @books.outlast_gardening(@market, before)
     @added += pellet_grains
   }
 }
 
 pub fn World.cut(edit self, from: Vec2, to: Vec2) {
   @market.cut(planting.point_under(from), planting.point_under(to))
+  proof @books.outlast_gardening(@market, old @market)
 }
 
 pub fn World.step(edit self) {
@@ -96,4 +108,5 @@ pub fn World.step(edit self) {
 
   @market.step(light)
   @books.write_up(@market)
+  proof @books.keep_up(@market, old @books, old @market)
 }

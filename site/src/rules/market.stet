@@ -50,6 +50,8 @@ pub type Market {
     @keeps_off_the_margins() or not (old self).keeps_off_the_margins()
   }
 
+  claim every method except [step, forage] { @tick == old @tick }
+
   claim @spare_cells.size == @cells.size and @spare_tips.size == @tips.size
   claim @next_pellet < @pellets.size
 
@@ -88,6 +90,19 @@ pub inline fn Market.last_round(self) -> Round {
     crowds: @crowds.items(),
     tick: @tick -% 1,
   }
+}
+
+// Whether each cell's phosphorus is what the last round's meeting left there, and each tree came to
+// that round with what it had `earlier`. The books rest on this.
+pub spec fn Market.follows(self, earlier: Market) -> Bool {
+  (round, before) = (@last_round(), earlier.cells.items())
+  holding.keeps_to_its_tree(@almonds.items(), round.cells, earlier.almonds.items(), before)
+    and round.tick == earlier.tick
+    and @cells.size == round.cells.size == before.size
+    and every place, here in @cells.items() {
+      here.tree == round.cells[place].tree == before[place].tree
+        and here.purse.phosphorus == round.cell_after_meeting(place).purse.phosphorus
+    }
 }
 
 pub fn Market.new(cells: [Cell], tips: [Tip], almonds: [Almond]) -> Market {
@@ -170,12 +185,7 @@ pub fn Market.step(edit self, light: Light) {
   // The crop is tended, and then the tips have a fair round.
   claim almond.were_tended(@last_round().cells, before, light)
   claim almond.follow_their_trees(@almonds.items(), (old self).almonds.items(), light)
-  claim holding.keeps_to_its_tree(
-    @almonds.items(),
-    @last_round().cells,
-    (old self).almonds.items(),
-    before,
-  )
+  claim @follows(old self)
   claim (old self).seeps_nearby(@last_round().cells)
   claim @last_round().tips == tips_before
   claim audit.is_fair(@last_round(), @tips.items(), @cells.items(), light)
@@ -230,7 +240,12 @@ fn Market.forage(edit self, light: Light) {
   claim every k, was in tips_before { steering.has_no_shortcut(@tips.items()[k], was, before) }
   claim every here in @cells.items() { not here.is_on_sale or sunlight.is_shaded_root(here, light) }
   claim every k, was in tips_before { dealing.holds_on_to_its_load(@tips.items()[k], was, before) }
+  claim every place, here in @cells.items() {
+    here.purse.phosphorus == @last_round().cell_after_meeting(place).purse.phosphorus
+  }
+
   claim @last_round().cells == before and @last_round().tips == tips_before
+  claim @last_round().tick == old @tick
   claim audit.is_fair(@last_round(), @tips.items(), @cells.items(), light)
 
   queue_up(edit @tickets, edit @crowds, @tips, @tick)
