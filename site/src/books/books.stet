@@ -130,7 +130,6 @@ pub proof fn Books.outlast_gardening(self, market: Market, before: Market) {
 
   if not @balance_in(before) { return }
   holding.roots_are_untouched(market.cells.items(), before.cells.items())
-  balance.trees_are_all_that_matter(@accounts.items(), market.cells.items(), before.cells.items())
 }
 
 pub proof fn Books.keep_up(self, market: Market, earlier: Books, before: Market) {

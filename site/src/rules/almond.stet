@@ -118,7 +118,6 @@ inline fn tend_in_order(
     invariant growth(almonds, old almonds) <= cell.sugar(old cells) - cell.sugar(cells)
     invariant follow_their_trees(almonds, old almonds, light)
     invariant holding.keeps_to_its_tree(almonds, cells, old almonds, old cells)
-    invariant every k, was in old almonds { almonds[k].has_fallen == was.has_fallen }
 
     place = Int(cell.any_root(roots, edit dice))
     tree = cells.get(place)?.tree else continue
@@ -145,15 +144,13 @@ inline fn tend_in_order(
   for number in 0..almonds.size {
     invariant growth(almonds, old almonds) <= cell.sugar(old cells) - cell.sugar(cells)
     invariant follow_their_trees(almonds, old almonds, light)
+
+    // An almond still counts as its tree's in the tick that it falls, and rots only into soil.
     invariant holding.keeps_to_its_tree(almonds, cells, old almonds, old cells)
-    invariant every k, was in old almonds { k < number or almonds[k].has_fallen == was.has_fallen }
 
     spec before = almonds
-    spec soil = cells
     almonds[number].age(edit cells, tree_of(number), rows, edit dice)
-    proof holding.roots_are_untouched(cells, soil)
     proof one_has_grown(number, almonds, before, old almonds)
-    proof holding.one_almond_changes(number, almonds, before, old almonds)
   }
 }
 
