@@ -81,6 +81,8 @@ test "the ring and the view follow a tip to market, and after a drag the ring go
   expect card(tab)[1..]
     == ["Sugar 20 grains", "Phosphorus 4 grains", "It's carrying its load to market."]
 
+  // Neither the wheel nor the keys' zoom is a pan.
+  tab.scroll_by(css("canvas"), 0, -700)
   for _ in 0..4 { tab.press("+") }
   expect (view_of(tab, 1024, 600).0 - 24).abs() < 0.01
   tab.press("s")
