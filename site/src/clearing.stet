@@ -25,9 +25,10 @@ fn starts(length: F64, room: F64, spans: [(F64, F64)]) -> List<F64> {
   beside.map(start => start.clamp(gap, last)) + [gap, last]
 }
 
-// The area that a place has in common with these boxes, and with most of the gap around them.
+// The area that a place has in common with these boxes, and with most of the gap around them. An
+// empty box, such as a hidden element has, is in nobody's way.
 fn covered(place: Rect, boxes: [Rect]) -> Int {
-  boxes.sum(box => {
+  boxes.filter(box => box.width > 0 and box.height > 0).sum(box => {
     shared(place.x, place.width, box.x, box.width)
       * shared(place.y, place.height, box.y, box.height)
   })

@@ -42,3 +42,8 @@ test "if a search of every place finds one that's clear, the card's is clear and
     }
   }
 }
+
+test "an empty box is in nobody's way" {
+  around = Surroundings { window: (200, 200), needed: [box(150, 160, 0, 0)], wanted: [] }
+  expect around.place(90, 60) == box(102, 132, 90, 60)
+}
