@@ -4,6 +4,7 @@ import ./cell { Cell, buried }
 import ./dice { Dice }
 import ./lattice
 import ./lump { Lump, only_soil_gains }
+import ./pour { Pour }
 import ./trade { most_grains }
 
 pub const pellet_grains = 1500
@@ -49,18 +50,34 @@ pub spec fn lies_in_the_open(pellet: Lump, cells: [Cell]) -> Bool {
 }
 
 // One tick for all of the pellets. There are few, so one of the GPU's threads sees to them all.
-pub fn dissolve(edit pellets: [Lump], edit cells: [Cell], tick: u32) {
+pub fn dissolve(edit pellets: [Lump], edit cells: [Cell], edit last_pour: Pour, tick: u32) {
   claim in_pellets(pellets) + buried(cells) == in_pellets(old pellets) + buried(old cells)
   claim only_soil_gains(cells, old cells)
   claim every k, was in old cells { cells[k] == was or is_by_a_pellet(k, old pellets) }
 
   (pellet_count, cell_count) = (pellets.size, cells.size)
-  gpu.each_index(1, k => {
-    dissolve_in_order(edit pellets.chunk(k, pellet_count), edit cells.chunk(k, cell_count), tick)
+  last_pour.unmelted.edit_items((edit unmelted) => {
+    last_pour.melted.edit_items((edit melted) => {
+      gpu.each_index(1, k => {
+        dissolve_in_order(
+          edit pellets.chunk(k, pellet_count),
+          edit cells.chunk(k, cell_count),
+          edit unmelted.chunk(k, pellet_count),
+          edit melted.chunk(k, cell_count),
+          tick,
+        )
+      })
+    })
   })
 }
 
-inline fn dissolve_in_order(edit pellets: [Lump], edit cells: [Cell], tick: u32) {
+inline fn dissolve_in_order(
+  edit pellets: [Lump],
+  edit cells: [Cell],
+  edit unmelted: [u32],
+  edit melted: [u32],
+  tick: u32,
+) {
   claim never panics
   claim in_pellets(pellets) + buried(cells) == in_pellets(old pellets) + buried(old cells)
   claim only_soil_gains(cells, old cells)
@@ -70,13 +87,36 @@ inline fn dissolve_in_order(edit pellets: [Lump], edit cells: [Cell], tick: u32)
   for k in 0..pellets.size {
     if pellets[k].phosphorus == 0 { continue }
     pellets[k].age +%= 1
-    if pellets[k].age >= settling_age { pellets[k].dissolve(edit cells, seepage, 100, edit dice) }
+    if pellets[k].age < settling_age { continue }
+    melt(edit pellets[k], edit cells, edit unmelted[k], edit melted, seepage, edit dice)
   }
+}
+
+// Gives a portion of a pellet to one cell, and notes how much of that is from the last pour.
+inline fn melt(
+  edit pellet: Lump,
+  edit cells: [Cell],
+  edit unmelted: u32,
+  edit melted: [u32],
+  radius: u32,
+  edit dice: Dice,
+) {
+  had = pellet.phosphorus
+  place = pellet.dissolve(edit cells, radius, 100, edit dice) else return
+  grains = min(had - pellet.phosphorus, unmelted)
+  unmelted -= grains
+  melted[place] += grains
 }
 
 // Dissolves the pellet in this slot all at once, so that a new one doesn't carry its grains away.
 // Some are left only if the soil is full for a hundred cells around.
-pub fn make_way(edit pellets: [Lump], slot: Size, edit cells: [Cell], tick: u32) {
+pub fn make_way(
+  edit pellets: [Lump],
+  slot: Size,
+  edit cells: [Cell],
+  edit last_pour: Pour,
+  tick: u32,
+) {
   require slot < pellets.size
   claim in_pellets(pellets) + buried(cells) == in_pellets(old pellets) + buried(old cells)
   claim only_soil_gains(cells, old cells)
@@ -86,17 +126,30 @@ pub fn make_way(edit pellets: [Lump], slot: Size, edit cells: [Cell], tick: u32)
   }
 
   (pellet_count, cell_count) = (pellets.size, cells.size)
-  gpu.each_index(1, k => {
-    dissolve_at_once(
-      edit pellets.chunk(k, pellet_count),
-      slot,
-      edit cells.chunk(k, cell_count),
-      tick,
-    )
+  last_pour.unmelted.edit_items((edit unmelted) => {
+    last_pour.melted.edit_items((edit melted) => {
+      gpu.each_index(1, k => {
+        dissolve_at_once(
+          edit pellets.chunk(k, pellet_count),
+          slot,
+          edit cells.chunk(k, cell_count),
+          edit unmelted.chunk(k, pellet_count),
+          edit melted.chunk(k, cell_count),
+          tick,
+        )
+      })
+    })
   })
 }
 
-inline fn dissolve_at_once(edit pellets: [Lump], slot: Size, edit cells: [Cell], tick: u32) {
+inline fn dissolve_at_once(
+  edit pellets: [Lump],
+  slot: Size,
+  edit cells: [Cell],
+  edit unmelted: [u32],
+  edit melted: [u32],
+  tick: u32,
+) {
   require slot < pellets.size
   claim never panics
   claim in_pellets(pellets) + buried(cells) == in_pellets(old pellets) + buried(old cells)
@@ -120,6 +173,7 @@ inline fn dissolve_at_once(edit pellets: [Lump], slot: Size, edit cells: [Cell],
     }
 
     if pellets[slot].phosphorus == 0 { return }
-    pellets[slot].dissolve(edit cells, u32(tries) / tries_per_radius, 100, edit dice)
+    radius = u32(tries) / tries_per_radius
+    melt(edit pellets[slot], edit cells, edit unmelted[slot], edit melted, radius, edit dice)
   }
 }

@@ -30,21 +30,23 @@ pub spec fn Lump.lies_near(self, place: Int, radius: Int) -> Bool {
 }
 
 // Gives up to `portion` grains to one cell of soil, which is within `radius` of the lump's bed.
+// Returns that cell's place, or none if it missed the soil.
 pub inline fn Lump.dissolve(
   edit self,
   edit cells: [Cell],
   radius: u32,
   portion: u32,
   edit dice: Dice,
-) {
+) -> ignorable Size? {
   claim @phosphorus + buried(cells) == old @phosphorus + buried(old cells)
   claim only_soil_gains(cells, old cells)
   claim @bed == old @bed and every k, was in old cells { cells[k] == was or @lies_near(k, radius) }
 
   across = scatter(radius, edit dice)
-  place = lattice.shifted(@bed, across, scatter(radius * 2 / 3, edit dice)) else return
-  if Int(place) >= cells.size or cells[Int(place)].is_root() { return }
-  @give(edit cells[Int(place)], portion)
+  place = Int(try lattice.shifted(@bed, across, scatter(radius * 2 / 3, edit dice)))
+  if place >= cells.size or cells[place].is_root() { return none }
+  @give(edit cells[place], portion)
+  place
 }
 
 pub fn Lump.give(edit self, edit here: Cell, portion: u32) {

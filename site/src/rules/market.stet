@@ -11,6 +11,7 @@ import ./hearsay
 import ./holding
 import ./ledger { energy, phosphorus, sunshine }
 import ./lump { Lump }
+import ./pour { Pour }
 import ./round { Round }
 import ./spade { Point }
 import ./steering
@@ -24,6 +25,7 @@ pub type Market {
   pub readonly tips: gpu.Buffer<Tip>,
   pub readonly almonds: gpu.Buffer<Almond>,
   pub readonly pellets: gpu.Buffer<Lump>,
+  pub readonly last_pour: Pour,
   pub readonly roots: gpu.Buffer<u32>,
   pub readonly tick: u32 = 0,
   next_pellet: Size = 0,
@@ -32,14 +34,15 @@ pub type Market {
   tickets: gpu.Buffer<u32>,
   crowds: gpu.Buffer<u32>,
 }
-  // Phosphorus is never lost, and only the gardener adds any.
-  claim every method except [sprinkle] { @phosphorus() == old @phosphorus() }
+  // Phosphorus is never lost, and only the gardener adds any or takes any back.
+  claim every method except [sprinkle, take_back] { @phosphorus() == old @phosphorus() }
 
   // Nothing but a tick's sunshine adds to the sugar and the growth that sugar has paid for.
   claim every method except [step, forage] { @energy() <= old @energy() }
 
-  // Between ticks there's no trade, growth or news. A thread can be cut, and a pellet can melt.
-  claim every method except [step, forage, move_lumps, sprinkle] {
+  // Between ticks there's no trade, growth or news. A thread can be cut, and a pellet can melt
+  // or be taken back.
+  claim every method except [step, forage, move_lumps, sprinkle, take_back] {
     spade.at_most_dug(@cells.items(), (old self).cells.items())
       and @tips.items() == (old self).tips.items()
       and @almonds.items() == (old self).almonds.items()
@@ -111,6 +114,7 @@ pub fn Market.new(cells: [Cell], tips: [Tip], almonds: [Almond]) -> Market {
     tips: gpu.Buffer.of(tips),
     almonds: gpu.Buffer.of(almonds),
     pellets: gpu.Buffer.filled(fertilizer.most_pellets, Lump {}),
+    last_pour: Pour(fertilizer.most_pellets, cells.size),
     roots: gpu.Buffer.of(cell.roots_of(cells)),
     spare_cells: gpu.Buffer.of(cells),
     spare_tips: gpu.Buffer.of(tips),
@@ -119,7 +123,7 @@ pub fn Market.new(cells: [Cell], tips: [Tip], almonds: [Almond]) -> Market {
   }
 }
 
-// Drops a pellet of fertilizer on a cell.
+// Drops a pellet of fertilizer on a cell, as part of the last pour.
 pub fn Market.sprinkle(edit self, bed: u32) {
   claim old @phosphorus() <= @phosphorus() <= old @phosphorus() + pellet_grains
   claim if old @phosphorus() < 4_000_000_000 { @phosphorus() == old @phosphorus() + pellet_grains }
@@ -139,12 +143,16 @@ pub fn Market.sprinkle(edit self, bed: u32) {
   slot = @next_pellet
   @cells.edit_items((edit cells) => {
     @pellets.edit_items(
-      (edit pellets) => fertilizer.make_way(edit pellets, slot, edit cells, @tick)
+      (edit pellets) => fertilizer.make_way(edit pellets, slot, edit cells, edit @last_pour, @tick)
     )
   })
 
   proof ledger.only_sugar_is_burned(@cells.items(), (old self).cells.items())
   spec before = @pellets.items()
+  @last_pour.unmelted.each((k, edit grains) => {
+    if k == slot and @pellets.items()[k].phosphorus < 4_000_000_000 { grains += pellet_grains }
+  })
+
   @pellets.each((k, edit pellet) => {
     if k == slot and pellet.phosphorus < 4_000_000_000 {
       pellet = Lump { phosphorus: pellet.phosphorus + pellet_grains, bed }
@@ -152,8 +160,21 @@ pub fn Market.sprinkle(edit self, bed: u32) {
   })
 
   prove @pellets.items() == before.with_item_at(slot, @pellets.items()[slot])
+  @last_pour.first_slot = @last_pour.first_slot else slot
   @next_pellet = (slot + 1) % @pellets.size
 }
+
+// Takes what's left of the last pour out of the world.
+pub fn Market.take_back(edit self) {
+  @last_pour.remove_from(edit @pellets, edit @cells)
+
+  // The next pellets go in the slots that this has emptied, so no older one has to make way.
+  if @last_pour.first_slot is some(slot) { @next_pellet = slot }
+  @last_pour.forget()
+}
+
+// Makes the last pour the orchard's for good. The next pellet starts a new one.
+pub fn Market.keep_pour(edit self) { @last_pour.forget() }
 
 // Cuts every thread on the straight line between two points.
 pub fn Market.cut(edit self, from: Point, to: Point) {
@@ -223,7 +244,9 @@ fn Market.move_lumps(edit self, light: Light) {
       (edit almonds) => almond.tend(edit almonds, edit cells, @roots.items(), light, @tick)
     )
     spec tended = cells
-    @pellets.edit_items((edit pellets) => fertilizer.dissolve(edit pellets, edit cells, @tick))
+    @pellets.edit_items(
+      (edit pellets) => fertilizer.dissolve(edit pellets, edit cells, edit @last_pour, @tick)
+    )
     proof holding.roots_are_untouched(cells, tended)
   })
 
@@ -262,6 +285,7 @@ fn Market.forage(edit self, light: Light) {
   proof ledger.balances(now, @roots.items(), light, @spare_tips.items(), @spare_cells.items())
   proof audit.passes(now, @roots.items(), light, @spare_tips.items(), @spare_cells.items())
 
+  @last_pour.note_digging(@spare_cells.items(), @cells.items())
   swap(edit @tips, edit @spare_tips)
   swap(edit @cells, edit @spare_cells)
   @tick +%= 1
