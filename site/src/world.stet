@@ -16,14 +16,20 @@ pub const ticks_per_second = 30
 // The gardener's sack holds far more than the world starts with, but it isn't bottomless.
 const sack = 600_000_000
 
+const ticks_to_undo = 30 * ticks_per_second
+
+// The last pour can be undone from when the tool is lifted until it's `final`.
+type PourStage = under_way | lifted(ticks_left: Int) | final
+
 // `shade` is how far each tree's awning is unrolled, from 0 to 1, and `added` is how many grains
-// the gardener has sprinkled.
+// the gardener has sprinkled and not taken back.
 pub type World {
   pub readonly market: Market,
   pub readonly books: Books,
   pub readonly limbs: List<Limb>,
   pub readonly shade: [F32; tree_count] = [0; tree_count],
   pub readonly added: Int = 0,
+  pour_stage: PourStage = :final,
 }
   // Each tree's books balance to the grain, as they do on the first day.
   claim every method {
@@ -32,8 +38,8 @@ pub type World {
     }
   }
 
-  // Only sprinkling adds phosphorus.
-  claim every method except [sprinkle] {
+  // Only sprinkling adds phosphorus, and only Undo takes any away.
+  claim every method except [sprinkle, undo] {
     @market.phosphorus() == old @market.phosphorus() and @added == old @added
   }
 
@@ -75,7 +81,8 @@ pub fn World.move_awnings(edit self, shaded: [Bool; tree_count], seconds: F32) {
   }
 }
 
-// Scatters pellets along a line. Any that miss the soil stay in the sack.
+// Scatters pellets along a line. Any that miss the soil stay in the sack. The first to land
+// since the tool was lifted starts a new pour.
 pub fn World.sprinkle(edit self, from: Vec2, to: Vec2, pellets: Int) {
   claim @added >= old @added and @added - old @added <= max(pellets, 0) * pellet_grains
   claim @added == old @added or @added < sack + pellet_grains
@@ -88,11 +95,29 @@ pub fn World.sprinkle(edit self, from: Vec2, to: Vec2, pellets: Int) {
     scatter = direction(shading.random(seed) * 99) * (shading.random(-seed) * 7)
     bed = planting.cell_under(from.mix(to, F32(k + 1) / F32(pellets)) + scatter) else continue
     if @added >= sack { return }
+    if @pour_stage is not :under_way { @market.keep_pour() }
+    @pour_stage = :under_way
     spec before = @market
     @market.sprinkle(bed)
     proof @books.outlast_gardening(@market, before)
     @added += pellet_grains
   }
+}
+
+pub fn World.end_pour(edit self) {
+  if @pour_stage is :under_way { @pour_stage = :lifted(ticks_to_undo) }
+}
+
+pub fn World.can_undo(self) -> Bool { @pour_stage is :lifted(_) }
+
+// Puts what's left of the last pour back in the sack, and returns how many grains that is, or none
+// if there's no pour to undo. It waits for the GPU to count them.
+pub fn World.undo(edit self) -> Int? {
+  if not @can_undo() { return none }
+  grains = await @market.last_pour.count()
+  @market.take_back()
+  (@added, @pour_stage) = (@added - grains, :final)
+  grains
 }
 
 pub fn World.cut(edit self, from: Vec2, to: Vec2) {
@@ -109,4 +134,8 @@ pub fn World.step(edit self) {
   @market.step(light)
   @books.write_up(@market)
   proof @books.keep_up(@market, old @books, old @market)
+  if @pour_stage is :lifted(ticks_left) {
+    @pour_stage = if ticks_left > 1 { :lifted(ticks_left - 1) } else { :final }
+    if @pour_stage is :final { @market.keep_pour() }
+  }
 }
