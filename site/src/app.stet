@@ -15,12 +15,14 @@ import ./ui/inspector
 import ./ui/signs { Signs }
 import ./ui/stage { Stage }
 import ./ui/toolbar { Caption, Toolbar }
+import ./wording
 import ./world { World, ticks_per_second }
 
 const census_seconds = 0.5
 
-// No handler or task has another way to add phosphorus, or to cut a thread.
+// No handler or task has another way to add phosphorus, to take it back, or to cut a thread.
 claim never uses World.sprinkle except [do_the_gardening]
+claim never uses World.undo except [undo_if_asked]
 claim never uses World.cut except [do_the_gardening]
 
 var has_gpu: Bool? = none
@@ -55,6 +57,7 @@ task play {
   run while @has_gpu == true and stage.screen is some(canvas)
   restart on garden.season
 
+  garden.offer_undo(false)
   var world = World.new(garden.season)
   var picture = Picture.new(world)
   var last_frame = await Window.next_frame(), time = 0.0, ticks_due = 0.0, next_census = 0.0
@@ -75,13 +78,19 @@ task play {
 
     inspector.search(world, picture.grains)
     world.move_awnings(garden.shaded, F32(seconds))
+    await undo_if_asked(edit world)
     strokes = garden.strokes_due()
-    for _ in 0..strokes { do_the_gardening(edit world, seconds / F64(strokes)) }
+    for _ in 0..strokes {
+      do_the_gardening(edit world, seconds / F64(strokes))
+      await undo_if_asked(edit world)
+    }
+
     while ticks_due >= 1.0 {
       world.step()
       ticks_due -= 1.0
     }
 
+    garden.offer_undo(world.can_undo())
     if time >= next_census {
       figures.count(world)
       next_census = time + census_seconds
@@ -127,10 +136,22 @@ fn do_the_gardening(edit world: World, seconds: F64) {
   stroke = garden.take_stroke() else return
   poured = (seconds * pellets_per_second + F64(Random.below(100)) / 100.0).to_int_clamped(0, 20)
   match stroke.tool {
-    :fertilizer =>
+    :fertilizer => {
       world.sprinkle(stroke.from, stroke.to, if stroke.is_over { handful } else { poured })
+      if stroke.is_over { world.end_pour() }
+    }
     :spade => world.cut(stroke.from, stroke.to)
     :hand | :loupe => {}
+  }
+}
+
+// The frame waits for the count, so the ledger never shows an undo that's half done. The gardener
+// may ask again meanwhile.
+fn undo_if_asked(edit world: World) {
+  claim before World.undo(_) { last garden.take_undo returned true }
+
+  while garden.take_undo() {
+    if (await world.undo()) is some(grains) { toasts.show(wording.back_in_the_sack(grains)) }
   }
 }
 

@@ -257,6 +257,9 @@ test "the keys move the view in the same way, whichever button has the focus" {
   set_time_limit(80m)
   tab = open_orchard(is_drawn: false)
   tab.press("s")
+
+  // Undo can't have the focus until there's a pour.
+  browsing.tap(tab, 300, 150)
   expected = tour_by_keys(tab)
   for k in 1..expected.size { expect expected[k] != expected[k - 1] }
   for _ in 0..tab.count(css("button")) {

@@ -34,6 +34,35 @@ test "every move reaches the world once, with its own tool, however the frames f
   expect strokes.next() is none
 }
 
+test "an undo reaches the world between the same two taps, however the frames fall" (
+  steps: List<(Bool, Bool)>,
+) {
+  // A tap is written as its number, and any run of undos as one -1.
+  var strokes = Strokes(), asked = List<Int>(), taken = List<Int>()
+  for k, (is_undo, is_before_a_frame) in steps + [(false, true)] {
+    if is_undo {
+      strokes.ask_to_undo()
+    } else {
+      strokes.drag(:fertilizer, vec2(F32(k), 0), vec2(F32(k), 0))
+      strokes.lift()
+    }
+
+    note(edit asked, if is_undo { -1 } else { k })
+    if not is_before_a_frame { continue }
+    if strokes.take_undo() { note(edit taken, -1) }
+    for _ in 0..strokes.due() {
+      note(edit taken, strokes.next()?.to.x.to_int() else panic("a tap was due"))
+      if strokes.take_undo() { note(edit taken, -1) }
+    }
+  }
+
+  expect taken == asked and not strokes.take_undo()
+}
+
+fn note(edit events: List<Int>, event: Int) {
+  if events.last() != event { events.push(event) }
+}
+
 test "a tool that's held still works on the spot in every frame" {
   var strokes = Strokes()
   strokes.drag(:fertilizer, vec2(1, 1), vec2(5, 5))

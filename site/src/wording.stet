@@ -11,6 +11,10 @@ pub fn counted(count: Int, noun: Str) -> Text {
   "{count.with_commas()} {noun}{if count == 1 { "" } else { "s" }}"
 }
 
+pub fn back_in_the_sack(grains: Int) -> Text {
+  "{counted(grains, "grain")} {if grains == 1 { "is" } else { "are" }} back in the sack."
+}
+
 fn decimal(tenths: Int) -> Text { "{(tenths / 10).with_commas()}.{tenths % 10}" }
 
 fn rate(flow: Flow) -> Text { "{decimal(flow.rate())} a grain" }

@@ -31,3 +31,7 @@ test "a deal's story says who sold, and gives each side its own limit" {
     == "Last deal, 0.0 seconds ago: the root sold 1 grain for 2 sugar, at 2.0 a grain. "
       + "The root asked 1 and the tip bid 4."
 }
+
+expect back_in_the_sack(15_000) == "15,000 grains are back in the sack."
+expect back_in_the_sack(1) == "1 grain is back in the sack."
+expect back_in_the_sack(0) == "0 grains are back in the sack."

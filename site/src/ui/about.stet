@@ -34,6 +34,7 @@ pub view About() {
     <details>
       <summary>"Keys"</summary>
       <p>"The arrows move the view, + and - zoom, and 0 zooms all the way out."</p>
+      <p>"Undo takes back your last pour of fertilizer, for 30 of the orchard's seconds."</p>
       <shortcuts.Sheet commands={commands.all_shortcuts()}/>
     </details>
     <div class="row">

@@ -9,6 +9,7 @@ pub table Command | label: Str              | keys: Str {
   cut             | "Cut"                   | "c"
   move            | "Move"                  | "m"
   inspect         | "Inspect"               | "e"
+  undo            | "Undo"                  | "z"
   prices          | "Prices"                | "p"
   pause           | "Pause"                 | "s"
   hurry           | "Hurry"                 | "h"
@@ -41,6 +42,7 @@ pub fn run(command: Command) {
     :cut => garden.choose(:spade)
     :move => garden.choose(:hand)
     :inspect => garden.choose(:loupe)
+    :undo => if not stage.is_pouring { garden.ask_to_undo() }
     :prices => garden.toggle_prices()
     :pause => garden.toggle_pace(:paused)
     :hurry => garden.toggle_pace(:fast)

@@ -15,6 +15,9 @@ pub var shaded = [false; tree_count]
 pub var pace = Pace.normal
 pub var shows_prices = false
 
+// Whether the world had a pour to undo, as of the last frame.
+pub var is_undo_offered = false
+
 // Each season has an orchard of its own.
 pub var season = 1
 
@@ -28,6 +31,10 @@ pub fn lift_tool() { @strokes.lift() }
 pub fn strokes_due() -> Size { @strokes.due() }
 pub fn take_stroke() -> Stroke? { @strokes.next() }
 pub fn forget_strokes() { @strokes = Strokes() }
+
+pub fn offer_undo(is_offered: Bool) { @is_undo_offered = is_offered }
+pub fn ask_to_undo() { @strokes.ask_to_undo() }
+pub fn take_undo() -> Bool { @strokes.take_undo() }
 
 pub fn replant() { (@season, @shaded) = (@season + 1, [false; tree_count]) }
 

@@ -14,6 +14,9 @@ var pointers = gestures.Pointers.new()
 var is_working = false
 var following = Following(false)
 
+// A pour starts with the press, which makes no stroke until it's known to be a tap or a drag.
+pub live is_pouring = @is_working and @pointers.count() > 0 and garden.tool == :fertilizer
+
 // The keyboard's pointer, in the window's pixels. It shows once one of its keys has been pressed.
 var marker: (F64, F64)? = none
 const marker_step = 16.0

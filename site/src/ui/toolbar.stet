@@ -3,6 +3,7 @@ import icons { Drawing, Icon }
 import ../strokes { Tool }
 import ./commands { Command }
 import ./garden
+import ./stage
 
 pub view Toolbar() {
   <div class="toolbar panel" role="group" aria-label="The gardener's tools">
@@ -10,6 +11,7 @@ pub view Toolbar() {
     <Button command={:cut} icon={icons.shovel} is_on={garden.tool == :spade}/>
     <Button command={:move} icon={icons.hand} is_on={garden.tool == :hand}/>
     <Button command={:inspect} icon={icons.search} is_on={garden.tool == :loupe}/>
+    <Button command={:undo} icon={icons.undo_2} is_on={none} disabled={stage.is_pouring or not garden.is_undo_offered}/>
     <hr/>
     <Button command={:prices} icon={icons.radio} is_on={garden.shows_prices}/>
     <Button command={:pause} icon={icons.pause} is_on={garden.pace == :paused}/>
@@ -18,8 +20,8 @@ pub view Toolbar() {
   </div>
 }
 
-view Button(command: Command, icon: Drawing, is_on: Bool?) {
-  <button class="ghost" aria-pressed={is_on} on.click={commands.run(command)}>
+view Button(command: Command, icon: Drawing, is_on: Bool?, ...button) {
+  <button class="ghost" aria-pressed={is_on} on.click={commands.run(command)} ...>
     <Icon name={icon}/><span>{command.label}</span>
   </button>
 }
