@@ -26,7 +26,8 @@ canvas { position: fixed; inset: 0; width: 100%; height: 100%; touch-action: non
   width: 7.3rem;
   height: auto;
   padding: 0.2rem 0.55rem 0.25rem;
-  translate: 0 -100%;
+  translate: min(0px, var(--room) - 100% * var(--size) - 4px) -100%;
+  scale: var(--size);
   transform-origin: bottom left;
   pointer-events: auto;
   font-size: 0.8rem;
@@ -84,7 +85,7 @@ canvas.with-loupe { cursor: pointer; }
 
 .caption {
   position: fixed;
-  inset: auto 29rem 0.9rem 25rem;
+  inset: auto 32rem 0.9rem 25rem;
   text-align: center;
   color: #d9cfbf;
   text-shadow: 0 0 4px black, 0 0 8px black;
@@ -115,8 +116,12 @@ canvas.with-loupe { cursor: pointer; }
 .about h2 { font: 400 1.4rem var(--font-heading); }
 .about p { color: inherit; }
 
-@media (max-width: 1230px) {
+@media (max-width: 1279px) {
   .caption { inset: auto 0.75rem 5rem 25rem; text-align: right; }
+}
+
+@media (max-width: 920px) {
+  .toolbar button { padding-inline: 0.4rem; }
 }
 
 @media (max-width: 860px) {
@@ -134,6 +139,7 @@ canvas.with-loupe { cursor: pointer; }
 
 @media (max-width: 440px) {
   .inspection { width: calc(100vw - 16px); }
+  .toolbar button { flex: auto; padding-inline: 0; }
 }
 
 /* On a phone that's on its side, the card has to fit beside the ledger and the ring. */

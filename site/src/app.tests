@@ -1,5 +1,5 @@
 import shading { Vec2, vec2 }
-import test_tabs { BrowserTab, becomes_true, css, open_tab, wait }
+import test_tabs { BoundingBox, BrowserTab, becomes_true, css, open_tab, wait }
 import ./bookkeeping
 import ./browsing {
   brightness, color_at, color_of, count_along, drag_through, let_pass, open_orchard, replant,
@@ -321,6 +321,54 @@ test "on a phone, the panels fit and don't overlap" {
   (caption, last_button) = (tab.bounding_box(css(".caption")), tab.bounding_box("About"))
   expect ledger.x + ledger.width <= 360 and ledger.y + ledger.height < sign.y
   expect last_button.x + last_button.width <= 360 and caption.y + caption.height < last_button.y
+}
+
+fn lies_within(inner: BoundingBox, outer: BoundingBox) -> Bool {
+  outer.x <= inner.x
+    and inner.x + inner.width <= outer.x + outer.width
+    and outer.y <= inner.y
+    and inner.y + inner.height <= outer.y + outer.height
+}
+
+fn window_of(width: Int, height: Int) -> BoundingBox {
+  BoundingBox { x: 0, y: 0, width: F64(width), height: F64(height) }
+}
+
+test "in any window, each of the toolbar's buttons can be read whole, clear of the other panels" {
+  set_time_limit(80m)
+  tab = open_orchard(is_drawn: false)
+  tab.press("s")
+  expect tab.texts(css(".toolbar button"))
+    == ["Fertilize", "Cut", "Move", "Inspect", "Undo", "Prices", "Pause", "Hurry", "About"]
+
+  // The style sheet changes at 440, 860, 920 and 1279.
+  for width in [320, 360, 390, 441, 860, 861, 921, 1279, 1280] {
+    resize(tab, width, 800)
+    toolbar = tab.bounding_box(css(".toolbar"))
+    expect lies_within(toolbar, window_of(width, 800))
+    expect not tab.bounding_boxes(css(".ledger, .caption")).any(panel => panel.overlaps(toolbar))
+
+    buttons = tab.bounding_boxes(css(".toolbar button"))
+    for k, label in tab.bounding_boxes(css(".toolbar button > span")) {
+      expect lies_within(label, buttons[k]) and lies_within(buttons[k], toolbar)
+    }
+  }
+}
+
+test "on a phone that's on its side, all four signs are whole" {
+  set_time_limit(80m)
+  tab = open_orchard(is_drawn: false)
+  tab.press("s")
+  for (width, height) in [(568, 320), (667, 375), (932, 430), (800, 390)] {
+    resize(tab, width, height)
+    signs = tab.bounding_boxes(css(".sign"))
+    expect signs.count(sign => lies_within(sign, window_of(width, height))) == 4
+    for k in 1..4 { expect not signs[k].overlaps(signs[k - 1]) }
+  }
+
+  for panel in tab.bounding_boxes(css(".ledger, .caption, .toolbar")) {
+    expect not tab.bounding_boxes(css(".sign")).any(sign => sign.overlaps(panel))
+  }
 }
 
 test "a browser with no GPU is told why there's nothing to see" {

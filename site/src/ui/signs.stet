@@ -3,6 +3,7 @@ import icons { Icon }
 import shading { vec2 }
 import ../census { Stall }
 import ../rules/cell { TreeId, tree_count }
+import ../rules/lattice
 import ../wood
 import ../wording { tree_names }
 import ./figures
@@ -20,13 +21,17 @@ view Sign(tree: TreeId) {
 
   // Far out, the signs shrink so that they don't overlap.
   live size = min(stage.viewport.scale() * 1.4, 1.0)
+
+  // The view ends at the orchard's edge, so a sign slides left if it has too little room there.
+  live room = stage.viewport.window_point(vec2(lattice.width, 0)).0 - @corner.0
   live is_shaded = garden.shaded[Int(tree)]
 
   <button
     class="sign"
     style.left="{@corner.0}px"
     style.top="{@corner.1}px"
-    style.scale="{@size}"
+    style.--size="{@size}"
+    style.--room="{@room}px"
     aria-label="Shade {tree_names[Int(tree)]}"
     aria-pressed={@is_shaded}
     on.click={garden.toggle_shade(tree)}
