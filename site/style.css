@@ -16,6 +16,9 @@ canvas { position: fixed; inset: 0; width: 100%; height: 100%; touch-action: non
 
 .toasts { --toasts-inset: auto 0.75rem 9rem auto; }
 
+/* Undo's note goes in the sky, since a card may be open by the tools. */
+.toasts:has([data-kind="success"]) { --toasts-inset: var(--note-top, 0.5rem) 0.5rem auto auto; }
+
 .signs { position: fixed; inset: 0; overflow: clip; pointer-events: none; }
 .sign {
   position: absolute;
@@ -135,6 +138,11 @@ canvas.with-loupe { cursor: pointer; }
 /* A small window has no room for the details. */
 @media (max-width: 860px) and (max-height: 700px) {
   .ledger dl, .sign .chart { display: none; }
+}
+
+/* There's no room for the note beside the ledger. */
+@media (max-width: 740px) and (min-height: 441px) {
+  .toasts { --note-top: 7.25rem; }
 }
 
 @media (max-width: 440px) {

@@ -151,7 +151,9 @@ fn undo_if_asked(edit world: World) {
   claim before World.undo(_) { last garden.take_undo returned true }
 
   while garden.take_undo() {
-    if (await world.undo()) is some(grains) { toasts.show(wording.back_in_the_sack(grains)) }
+    if (await world.undo()) is some(grains) {
+      toasts.show(wording.back_in_the_sack(grains), kind: :success)
+    }
   }
 }
 

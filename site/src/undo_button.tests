@@ -110,6 +110,12 @@ test "a pause uses none of the 30 seconds, and the GPU takes back what has melte
   _ = browsing.twin_of(tab, 40)
 }
 
+fn expect_a_clear_note(tab: BrowserTab) {
+  note = tab.bounding_box(css(".toast"))
+  expect not tab.bounding_boxes(css(".inspection, .ledger, .toolbar"))
+    .any(box => box.overlaps(note))
+}
+
 test "Undo passes over a tap on the bedrock, and leaves the shade, a trench and a card" {
   set_time_limit(80m)
   tab = open_paused()
@@ -131,6 +137,10 @@ test "Undo passes over a tap on the bedrock, and leaves the shade, a trench and 
   expect tab.texts(css(".sign[aria-pressed=true] strong")) == ["Marcona"]
   expect count_along(tab, 90, 110, 270, is_clay) > 3
   expect card(tab) == books
+  expect_a_clear_note(tab)
+  tab.resize(390, 800)
+  wait(300ms)
+  expect_a_clear_note(tab)
 }
 
 test "there's nothing to undo after a lost GPU or in a new orchard" {
