@@ -107,7 +107,24 @@ test "a pause uses none of the 30 seconds, and the GPU takes back what has melte
   tab.click("Undo")
   expect_from_me(tab, 0)
   expect tab.is_visible(handful_note)
-  _ = browsing.twin_of(tab, 40)
+
+  // Where tips are digging, and before the pellets are gone, it takes just what the CPU does.
+  var twin = browsing.twin_of(tab, 40)
+  tap(tab, 387, 110)
+  twin.sprinkle(vec2(387, 110), vec2(387, 110), 10)
+  twin.end_pour()
+  tab.press("s")
+  wait(700ms)
+  tab.press("s")
+  wait(700ms)
+  twin = browsing.caught_up(twin, tab, 30)
+  grains = twin.undo() else panic("it's been under a second")
+  expect 0 < grains < 15_000
+
+  tab.press("z")
+  expect_from_me(tab, 15_000 - grains)
+  expect tab.is_visible("{grains.with_commas()} grains are back in the sack.")
+  expect tab.texts(css(".ledger dd")) == ledger_of(twin)
 }
 
 fn expect_a_clear_note(tab: BrowserTab) {

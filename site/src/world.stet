@@ -8,6 +8,7 @@ import ./rules/cell { TreeId, tree_count }
 import ./rules/fertilizer { pellet_grains }
 import ./rules/market { Market }
 import ./rules/sunlight
+import ./rules/tally
 import ./wood { Limb }
 
 pub const tip_count = 100_000
@@ -43,8 +44,17 @@ pub type World {
     @market.phosphorus() == old @market.phosphorus() and @added == old @added
   }
 
+  // What went before the last pour stays the gardener's, whatever is undone.
+  claim every method {
+    if (old @market).is_tallied() {
+      @market.is_tallied()
+        and @added - @market.last_pour.grains() >= old @added - old @market.last_pour.grains()
+    }
+  }
+
 pub fn World.new(seed: Int) -> World {
   claim result.books.balance_in(result.market)
+  claim result.market.is_tallied() and result.market.last_pour.grains() == result.added == 0
 
   var rng = random.new(seed), roots = List<Limb>(), crowns = List<Limb>()
   for tree in 0..tree_count {
@@ -90,7 +100,20 @@ pub fn World.sprinkle(edit self, from: Vec2, to: Vec2, pellets: Int) {
     @market.phosphorus() - old @market.phosphorus() == @added - old @added
   }
 
+  // A new pour has nothing in it from an earlier one, and one that misses changes nothing.
+  spec is_new = (old @market).is_tallied() and old @pour_stage is not :under_way
+  claim if is_new and @added > old @added { @market.last_pour.grains() <= @added - old @added }
+  claim if @added == old @added { identical(self, old self) } else { @pour_stage is :under_way }
+
   for k in 0..pellets {
+    invariant if is_new {
+      @market.is_tallied() and (@pour_stage is :under_way) == (@added > old @added)
+    }
+
+    invariant if is_new and @added > old @added {
+      @market.last_pour.grains() <= @added - old @added
+    }
+
     seed = @added + k
     scatter = direction(shading.random(seed) * 99) * (shading.random(-seed) * 7)
     bed = planting.cell_under(from.mix(to, F32(k + 1) / F32(pellets)) + scatter) else continue
@@ -113,10 +136,18 @@ pub fn World.can_undo(self) -> Bool { @pour_stage is :lifted(_) }
 // Puts what's left of the last pour back in the sack, and returns how many grains that is, or none
 // if there's no pour to undo. It waits for the GPU to count them.
 pub fn World.undo(edit self) -> Int? {
+  claim (result is not none) == old @can_undo() and not @can_undo()
+  claim if result is none { identical(self, old self) }
+  claim if result is some(grains) and (old @market).is_tallied() {
+    grains == old @added - @added == old @market.phosphorus() - @market.phosphorus()
+      and tally.is_taken_out(@market.pellets.items(), @market.cells.items(), (old @market).tally())
+  }
+
   if not @can_undo() { return none }
   grains = await @market.last_pour.count()
   @market.take_back()
   (@added, @pour_stage) = (@added - grains, :final)
+  proof @books.outlast_gardening(@market, old @market)
   grains
 }
 

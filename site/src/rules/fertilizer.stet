@@ -4,7 +4,7 @@ import ./cell { Cell, buried }
 import ./dice { Dice }
 import ./lattice
 import ./lump { Lump, only_soil_gains }
-import ./pour { Pour }
+import ./tally { Tally }
 import ./trade { most_grains }
 
 pub const pellet_grains = 1500
@@ -50,24 +50,30 @@ pub spec fn lies_in_the_open(pellet: Lump, cells: [Cell]) -> Bool {
 }
 
 // One tick for all of the pellets. There are few, so one of the GPU's threads sees to them all.
-pub fn dissolve(edit pellets: [Lump], edit cells: [Cell], edit last_pour: Pour, tick: u32) {
+// `unmelted` and `melted` are the last pour's counts, which pour.stet describes.
+pub fn dissolve(
+  edit pellets: [Lump],
+  edit cells: [Cell],
+  edit unmelted: [u32],
+  edit melted: [u16],
+  tick: u32,
+) {
+  require unmelted.size == pellets.size, melted.size == cells.size
+  spec start = old Tally { pellets, cells, unmelted, melted }
+  claim Tally { pellets, cells, unmelted, melted }.has_melted_within(6, start)
   claim in_pellets(pellets) + buried(cells) == in_pellets(old pellets) + buried(old cells)
   claim only_soil_gains(cells, old cells)
   claim every k, was in old cells { cells[k] == was or is_by_a_pellet(k, old pellets) }
 
   (pellet_count, cell_count) = (pellets.size, cells.size)
-  last_pour.unmelted.edit_items((edit unmelted) => {
-    last_pour.melted.edit_items((edit melted) => {
-      gpu.each_index(1, k => {
-        dissolve_in_order(
-          edit pellets.chunk(k, pellet_count),
-          edit cells.chunk(k, cell_count),
-          edit unmelted.chunk(k, pellet_count),
-          edit melted.chunk(k, cell_count),
-          tick,
-        )
-      })
-    })
+  gpu.each_index(1, k => {
+    dissolve_in_order(
+      edit pellets.chunk(k, pellet_count),
+      edit cells.chunk(k, cell_count),
+      edit unmelted.chunk(k, pellet_count),
+      edit melted.chunk(k, cell_count),
+      tick,
+    )
   })
 }
 
@@ -75,10 +81,13 @@ inline fn dissolve_in_order(
   edit pellets: [Lump],
   edit cells: [Cell],
   edit unmelted: [u32],
-  edit melted: [u32],
+  edit melted: [u16],
   tick: u32,
 ) {
+  require unmelted.size == pellets.size, melted.size == cells.size
+  spec start = old Tally { pellets, cells, unmelted, melted }
   claim never panics
+  claim Tally { pellets, cells, unmelted, melted }.has_melted_within(6, start)
   claim in_pellets(pellets) + buried(cells) == in_pellets(old pellets) + buried(old cells)
   claim only_soil_gains(cells, old cells)
   claim every k, was in old cells { cells[k] == was or is_by_a_pellet(k, old pellets) }
@@ -97,7 +106,7 @@ inline fn melt(
   edit pellet: Lump,
   edit cells: [Cell],
   edit unmelted: u32,
-  edit melted: [u32],
+  edit melted: [u16],
   radius: u32,
   edit dice: Dice,
 ) {
@@ -105,7 +114,9 @@ inline fn melt(
   place = pellet.dissolve(edit cells, radius, 100, edit dice) else return
   grains = min(had - pellet.phosphorus, unmelted)
   unmelted -= grains
-  melted[place] += grains
+
+  // The prover takes no GPU loop that has a guard. It proves that this sum never wraps.
+  melted[place] +%= u16(grains)
 }
 
 // Dissolves the pellet in this slot all at once, so that a new one doesn't carry its grains away.
@@ -114,10 +125,14 @@ pub fn make_way(
   edit pellets: [Lump],
   slot: Size,
   edit cells: [Cell],
-  edit last_pour: Pour,
+  edit unmelted: [u32],
+  edit melted: [u16],
   tick: u32,
 ) {
   require slot < pellets.size
+  require unmelted.size == pellets.size, melted.size == cells.size
+  spec start = old Tally { pellets, cells, unmelted, melted }
+  claim Tally { pellets, cells, unmelted, melted }.has_melted_within(126, start)
   claim in_pellets(pellets) + buried(cells) == in_pellets(old pellets) + buried(old cells)
   claim only_soil_gains(cells, old cells)
   claim melts_within(126, old pellets[slot], cells, old cells)
@@ -126,19 +141,15 @@ pub fn make_way(
   }
 
   (pellet_count, cell_count) = (pellets.size, cells.size)
-  last_pour.unmelted.edit_items((edit unmelted) => {
-    last_pour.melted.edit_items((edit melted) => {
-      gpu.each_index(1, k => {
-        dissolve_at_once(
-          edit pellets.chunk(k, pellet_count),
-          slot,
-          edit cells.chunk(k, cell_count),
-          edit unmelted.chunk(k, pellet_count),
-          edit melted.chunk(k, cell_count),
-          tick,
-        )
-      })
-    })
+  gpu.each_index(1, k => {
+    dissolve_at_once(
+      edit pellets.chunk(k, pellet_count),
+      slot,
+      edit cells.chunk(k, cell_count),
+      edit unmelted.chunk(k, pellet_count),
+      edit melted.chunk(k, cell_count),
+      tick,
+    )
   })
 }
 
@@ -147,11 +158,14 @@ inline fn dissolve_at_once(
   slot: Size,
   edit cells: [Cell],
   edit unmelted: [u32],
-  edit melted: [u32],
+  edit melted: [u16],
   tick: u32,
 ) {
   require slot < pellets.size
+  require unmelted.size == pellets.size, melted.size == cells.size
+  spec start = old Tally { pellets, cells, unmelted, melted }
   claim never panics
+  claim Tally { pellets, cells, unmelted, melted }.has_melted_within(126, start)
   claim in_pellets(pellets) + buried(cells) == in_pellets(old pellets) + buried(old cells)
   claim only_soil_gains(cells, old cells)
   claim melts_within(126, old pellets[slot], cells, old cells)

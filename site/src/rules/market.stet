@@ -16,6 +16,7 @@ import ./round { Round }
 import ./spade { Point }
 import ./steering
 import ./sunlight { Light }
+import ./tally { Tally }
 import ./thread { vigor_per_grain }
 import ./tip { Tip }
 
@@ -55,12 +56,36 @@ pub type Market {
 
   claim every method except [step, forage] { @tick == old @tick }
 
+  // Undo can take only what's in the pellets and the soil, and only from cells that the last pour's
+  // own pellets have reached. The ore, and all else that has come to a cell, is safe from it.
+  claim every method {
+    earlier = (old self).tally()
+    if (old self).is_tallied() {
+      @is_tallied()
+        and @tally().has_spread_within(126, earlier)
+        and @tally().spares_the_rest(earlier)
+    }
+  }
+
+  claim every method except [sprinkle] {
+    if (old self).is_tallied() { @last_pour.grains() <= old @last_pour.grains() }
+  }
+
+  claim @last_pour.fits(@pellets.size, @cells.size)
+    and (@last_pour.first_slot else 0) < @pellets.size
   claim @spare_cells.size == @cells.size and @spare_tips.size == @tips.size
   claim @next_pellet < @pellets.size
 
 pub spec fn Market.phosphorus(self) -> Int {
   in_lumps = in_almonds(@almonds.items()) + in_pellets(@pellets.items())
   phosphorus(@tips.items(), @cells.items()) + in_lumps
+}
+
+pub spec fn Market.tally(self) -> Tally { @last_pour.tally(@pellets.items(), @cells.items()) }
+
+// Whether the last pour's grains are where they're counted, as they are on the first day.
+pub spec fn Market.is_tallied(self) -> Bool {
+  @tally().is_sound() and (@last_pour.first_slot is not none or @last_pour.is_empty())
 }
 
 spec fn Market.energy(self) -> Int { energy(@tips.items(), @cells.items()) }
@@ -109,6 +134,8 @@ pub spec fn Market.follows(self, earlier: Market) -> Bool {
 }
 
 pub fn Market.new(cells: [Cell], tips: [Tip], almonds: [Almond]) -> Market {
+  claim result.is_tallied() and result.last_pour.grains() == 0
+
   Market {
     cells: gpu.Buffer.of(cells),
     tips: gpu.Buffer.of(tips),
@@ -127,6 +154,10 @@ pub fn Market.new(cells: [Cell], tips: [Tip], almonds: [Almond]) -> Market {
 pub fn Market.sprinkle(edit self, bed: u32) {
   claim old @phosphorus() <= @phosphorus() <= old @phosphorus() + pellet_grains
   claim if old @phosphorus() < 4_000_000_000 { @phosphorus() == old @phosphorus() + pellet_grains }
+  claim if (old self).is_tallied() {
+    @last_pour.grains() - old @last_pour.grains() == @phosphorus() - old @phosphorus()
+  }
+
   claim lump.only_soil_gains(@cells.items(), (old self).cells.items())
   claim @tips.items() == (old self).tips.items() and @almonds.items() == (old self).almonds.items()
 
@@ -142,15 +173,22 @@ pub fn Market.sprinkle(edit self, bed: u32) {
 
   slot = @next_pellet
   @cells.edit_items((edit cells) => {
-    @pellets.edit_items(
-      (edit pellets) => fertilizer.make_way(edit pellets, slot, edit cells, edit @last_pour, @tick)
-    )
+    @pellets.edit_items((edit pellets) => {
+      @last_pour.unmelted.edit_items((edit unmelted) => {
+        @last_pour.melted.edit_items((edit melted) => {
+          fertilizer.make_way(edit pellets, slot, edit cells, edit unmelted, edit melted, @tick)
+        })
+      })
+    })
   })
 
   proof ledger.only_sugar_is_burned(@cells.items(), (old self).cells.items())
   spec before = @pellets.items()
+  spec counted = @last_pour.unmelted.items()
+
+  // The pour's share of a pellet is no more than the pellet, so it's proved not to wrap.
   @last_pour.unmelted.each((k, edit grains) => {
-    if k == slot and @pellets.items()[k].phosphorus < 4_000_000_000 { grains += pellet_grains }
+    if k == slot and @pellets.items()[k].phosphorus < 4_000_000_000 { grains +%= pellet_grains }
   })
 
   @pellets.each((k, edit pellet) => {
@@ -160,13 +198,25 @@ pub fn Market.sprinkle(edit self, bed: u32) {
   })
 
   prove @pellets.items() == before.with_item_at(slot, @pellets.items()[slot])
+  prove @last_pour.unmelted.items() == counted.with_item_at(slot, @last_pour.unmelted.items()[slot])
   @last_pour.first_slot = @last_pour.first_slot else slot
   @next_pellet = (slot + 1) % @pellets.size
 }
 
 // Takes what's left of the last pour out of the world.
 pub fn Market.take_back(edit self) {
+  claim if (old self).is_tallied() {
+    tally.is_taken_out(@pellets.items(), @cells.items(), (old self).tally())
+      and @phosphorus() == old @phosphorus() - old @last_pour.grains()
+  }
+
+  claim @tips.items() == (old self).tips.items() and @almonds.items() == (old self).almonds.items()
+  claim @last_pour.is_empty()
+
   @last_pour.remove_from(edit @pellets, edit @cells)
+  proof if (old self).is_tallied() {
+    tally.all_is_accounted_for(@pellets.items(), @cells.items(), (old self).tally())
+  }
 
   // The next pellets go in the slots that this has emptied, so no older one has to make way.
   if @last_pour.first_slot is some(slot) { @next_pellet = slot }
@@ -174,7 +224,12 @@ pub fn Market.take_back(edit self) {
 }
 
 // Makes the last pour the orchard's for good. The next pellet starts a new one.
-pub fn Market.keep_pour(edit self) { @last_pour.forget() }
+pub fn Market.keep_pour(edit self) {
+  claim @last_pour.is_empty() and @last_pour.grains() == 0
+  claim @cells.items() == (old self).cells.items()
+
+  @last_pour.forget()
+}
 
 // Cuts every thread on the straight line between two points.
 pub fn Market.cut(edit self, from: Point, to: Point) {
@@ -202,6 +257,7 @@ pub fn Market.step(edit self, light: Light) {
   claim hearsay.has_spread(@cells.items(), before)
   claim every k, was in tips_before { steering.has_no_shortcut(@tips.items()[k], was, before) }
   claim every here in @cells.items() { not here.is_on_sale or sunlight.is_shaded_root(here, light) }
+  claim if (old self).is_tallied() { @tally().has_spread_within(6, (old self).tally()) }
 
   // The crop is tended, and then the tips have a fair round.
   claim almond.were_tended(@last_round().cells, before, light)
@@ -237,6 +293,11 @@ fn Market.move_lumps(edit self, light: Light) {
     (old self).cells.items(),
   )
   claim (old self).seeps_nearby(@cells.items())
+  claim if (old self).is_tallied() {
+    @tally().has_spread_within(6, (old self).tally())
+      and @last_pour.grains() == old @last_pour.grains()
+  }
+
   claim @energy() + @crop_cost(old self) <= old @energy()
 
   @cells.edit_items((edit cells) => {
@@ -244,9 +305,14 @@ fn Market.move_lumps(edit self, light: Light) {
       (edit almonds) => almond.tend(edit almonds, edit cells, @roots.items(), light, @tick)
     )
     spec tended = cells
-    @pellets.edit_items(
-      (edit pellets) => fertilizer.dissolve(edit pellets, edit cells, edit @last_pour, @tick)
-    )
+    @pellets.edit_items((edit pellets) => {
+      @last_pour.unmelted.edit_items((edit unmelted) => {
+        @last_pour.melted.edit_items((edit melted) => {
+          fertilizer.dissolve(edit pellets, edit cells, edit unmelted, edit melted, @tick)
+        })
+      })
+    })
+
     proof holding.roots_are_untouched(cells, tended)
   })
 
@@ -267,6 +333,7 @@ fn Market.forage(edit self, light: Light) {
     here.purse.phosphorus == @last_round().cell_after_meeting(place).purse.phosphorus
   }
 
+  claim if (old self).is_tallied() { @tally().was_only_dug((old self).tally()) }
   claim @last_round().cells == before and @last_round().tips == tips_before
   claim @last_round().tick == old @tick
   claim audit.is_fair(@last_round(), @tips.items(), @cells.items(), light)

@@ -11,7 +11,12 @@ pub view Toolbar() {
     <Button command={:cut} icon={icons.shovel} is_on={garden.tool == :spade}/>
     <Button command={:move} icon={icons.hand} is_on={garden.tool == :hand}/>
     <Button command={:inspect} icon={icons.search} is_on={garden.tool == :loupe}/>
-    <Button command={:undo} icon={icons.undo_2} is_on={none} disabled={stage.is_pouring or not garden.is_undo_offered}/>
+    <Button
+      command={:undo}
+      icon={icons.undo_2}
+      is_on={none}
+      disabled={stage.is_pouring or not garden.is_undo_offered}
+    />
     <hr/>
     <Button command={:prices} icon={icons.radio} is_on={garden.shows_prices}/>
     <Button command={:pause} icon={icons.pause} is_on={garden.pace == :paused}/>
