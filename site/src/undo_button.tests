@@ -12,7 +12,7 @@ with test_tabs
 const handful_note = "15,000 grains are back in the sack."
 
 // The first orchard, paused before its first tick. A lost GPU starts it again.
-fn open_paused() -> BrowserTab {
+pub fn open_paused() -> BrowserTab {
   tab = open_orchard(is_drawn: false)
   tab.press("s")
   tab.lose_gpu()
@@ -22,7 +22,7 @@ fn open_paused() -> BrowserTab {
 }
 
 // The ledger is brought up to date twice a second.
-fn expect_from_me(tab: BrowserTab, grains: Int) {
+pub fn expect_from_me(tab: BrowserTab, grains: Int) {
   wait(700ms)
   mine = if grains > 0 { ", {grains.with_commas()} from you" } else { "" }
   expect tab.texts(css(".total"))

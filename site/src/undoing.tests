@@ -75,6 +75,36 @@ test "what the tips have dug out of a handful stays with them, and is still the 
   expect ledger(orchard).phosphorus() == 3_188_585 + orchard.added
 }
 
+fn checksum(orchard: World) -> Int {
+  var sum = 0
+  for here in orchard.market.cells.items() {
+    sum = (sum * 31 + here.purse.phosphorus + here.purse.sugar + here.thread.vigor) % 1_000_000_007
+  }
+
+  for tip in orchard.market.tips.items() {
+    sum = (sum * 31 + tip.at + tip.purse.phosphorus + tip.purse.sugar) % 1_000_000_007
+  }
+
+  sum
+}
+
+test "an orchard in which nothing is undone plays out as it did before there was an Undo" {
+  set_time_limit(30m)
+  var orchard = World.new(1)
+  orchard.sprinkle(vec2(200, 150), vec2(800, 150), 200)
+  orchard.end_pour()
+  run(edit orchard, 15)
+  put_a_handful(edit orchard, vec2(387, 110))
+  orchard.cut(vec2(600, 20), vec2(700, 120))
+  orchard.move_awnings([false, true, false, false], 1)
+  run(edit orchard, 915)
+  put_a_handful(edit orchard, vec2(387, 110))
+  run(edit orchard, 30)
+
+  // The program of that time gave this figure.
+  expect checksum(orchard) == 844_869_915
+}
+
 fn small_plot() -> World { world.bare(List.filled(lattice.width * 16, Cell {})) }
 
 test "a pour's 30 seconds start when the tool is lifted, and one that misses adds none" {
