@@ -9,4 +9,7 @@ mkdir "$copy/slow"
 cp -R package.stet site "$copy"
 for file in slow/*.slow; do cp "$file" "$copy/${file%.slow}.tests"; done
 cd "$copy"
-stet test --optimized slow "$@"
+if [ "$1" != page ]; then stet test --optimized slow "$@"; fi
+
+# A page can't be tested as optimized code, so it has a run of its own. `slow/run page` is just that.
+if [ $# = 0 ] || [ "$1" = page ]; then stet test slow/undo_in_time.tests; fi
