@@ -134,6 +134,7 @@ pub spec fn Market.follows(self, earlier: Market) -> Bool {
 }
 
 pub fn Market.new(cells: [Cell], tips: [Tip], almonds: [Almond]) -> Market {
+  claim result.cells.items() == cells and result.almonds.items() == almonds and result.tick == 0
   claim result.is_tallied() and result.last_pour.grains() == 0
 
   Market {
