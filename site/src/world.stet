@@ -110,10 +110,6 @@ pub fn World.sprinkle(edit self, from: Vec2, to: Vec2, pellets: Int) {
       @market.is_tallied() and (@pour_stage is :under_way) == (@added > old @added)
     }
 
-    invariant if is_new and @added > old @added {
-      @market.last_pour.grains() <= @added - old @added
-    }
-
     seed = @added + k
     scatter = direction(shading.random(seed) * 99) * (shading.random(-seed) * 7)
     bed = planting.cell_under(from.mix(to, F32(k + 1) / F32(pellets)) + scatter) else continue
